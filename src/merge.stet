@@ -1,0 +1,99 @@
+// A pausable merge of two neighboring runs of sorted rows. Each step moves one row, after at most
+// one comparison.
+
+import ./row { Row }
+
+// The runs are start..middle and middle..end of one buffer, and are merged into start..end of
+// another. One cursor takes the smallest rows from the front, and one takes the largest from the
+// back, until their output meets.
+pub type Merge {
+  pub readonly start: Size,
+  pub readonly middle: Size,
+  pub readonly end: Size,
+  // The front cursor's next row in each run.
+  left: Size,
+  right: Size,
+  // Just past the back cursor's next row in each run.
+  left_end: Size,
+  right_end: Size,
+}
+
+// The merge of the two runs of `width` rows at `start`, either of which `size` may cut short.
+pub fn Merge.new(start: Size, width: Size, size: Size) -> Merge {
+  require start <= size
+
+  middle = min(start + width, size)
+  end = min(middle + width, size)
+  Merge { start, middle, end, left: start, right: middle, left_end: middle, right_end: end }
+}
+
+// The output that's still to be written is front()..back().
+fn Merge.front(self) -> Int { @left + @right - @middle }
+fn Merge.back(self) -> Int { @left_end + @right_end - @middle }
+
+pub fn Merge.steps_left(self) -> Int { @back() - @front() }
+
+// Takes as many steps as are allowed and needed, and returns how many that was.
+pub inline fn Merge.advance<K: Plain + Ordered + Key, V: Plain>(
+  edit self,
+  from: [Row<K, V>],
+  edit to: [Row<K, V>],
+  allowance: Size,
+) -> Size {
+  steps = min(allowance, @steps_left())
+  twin_steps = min(steps / 2, @shortest_run())
+  @merge_both_ends(from, edit to, twin_steps)
+  @merge_front(from, edit to, steps - 2 * twin_steps)
+  steps
+}
+
+// How many rows each cursor can take before it could come to the end of a run.
+fn Merge.shortest_run(self) -> Int {
+  min(min(@middle - @left, @end - @right), min(@left_end - @start, @right_end - @middle))
+}
+
+// Takes `count` rows from each end. Neither cursor waits for the other's comparison, and nothing
+// branches on a key, which makes this about twice as fast as `merge_front`. On a tie the front
+// takes from the left run and the back from the right, so equal keys keep their order.
+inline fn Merge.merge_both_ends<K: Plain + Ordered + Key, V: Plain>(
+  edit self,
+  from: [Row<K, V>],
+  edit to: [Row<K, V>],
+  count: Size,
+) {
+  front = @front()
+  back = @back()
+  var left = @left, right = @right, left_end = @left_end, right_end = @right_end
+  for taken in 0..count {
+    is_right_first = from[right].is_before(from[left])
+    to[front + taken] = from[if is_right_first { right } else { left }]
+    right += Int(is_right_first)
+    left += Int(not is_right_first)
+
+    is_left_last = from[right_end - 1].is_before(from[left_end - 1])
+    to[back - 1 - taken] = from[if is_left_last { left_end - 1 } else { right_end - 1 }]
+    left_end -= Int(is_left_last)
+    right_end -= Int(not is_left_last)
+  }
+
+  (@left, @right, @left_end, @right_end) = (left, right, left_end, right_end)
+}
+
+// Takes `count` rows from the front, even if a run ends on the way.
+inline fn Merge.merge_front<K: Plain + Ordered + Key, V: Plain>(
+  edit self,
+  from: [Row<K, V>],
+  edit to: [Row<K, V>],
+  count: Size,
+) {
+  front = @front()
+  var left = @left, right = @right
+  for taken in 0..count {
+    is_right_first = left == @middle or (right < @end and from[right].is_before(from[left]))
+    to[front + taken] = from[if is_right_first { right } else { left }]
+    right += Int(is_right_first)
+    left += Int(not is_right_first)
+  }
+
+  (@left, @right) = (left, right)
+}
