@@ -1,0 +1,23 @@
+import ticksort { Change, Limits, Row, Table }
+
+pub type TestTable = Table<Int, Int>
+
+pub fn new_table(limits: Limits) -> TestTable {
+  Table.new(limits, blank: Row { slot: 0, key: -1, value: -1 })
+}
+
+pub fn put(slot: Size, key: Int) -> Change<Int, Int> { :put(Row { slot, key, value: 0 }) }
+
+pub fn keys(table: TestTable) -> List<Int> { table.rows().map(row => row.key) }
+
+// Ticks until the running round finishes, and returns how many ticks that took.
+pub fn finish_round(edit table: TestTable) -> Int {
+  var ticks = 1
+  while table.tick() == :working { ticks += 1 }
+  ticks
+}
+
+pub fn run_round(edit table: TestTable) {
+  _ = table.start()
+  _ = finish_round(edit table)
+}

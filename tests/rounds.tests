@@ -1,0 +1,61 @@
+import ticksort { Limits, Row, Table }
+import ./helpers { finish_round, keys, new_table, put, run_round }
+
+test "readers see the previous order until the round's last tick" {
+  var table = new_table(Limits { slots: 5, allowance: each(1..=20) })
+  for slot, key in [30, 10, 20] { table.submit(put(slot, key)) }
+  expect table.rows().is_empty()
+  run_round(edit table)
+  expect keys(table) == [10, 20, 30]
+
+  table.submit(put(4, 15))
+  table.submit(put(0, 5))
+  table.submit(:remove(1))
+  _ = table.start()
+  while table.tick() == :working { expect keys(table) == [10, 20, 30] }
+  expect keys(table) == [5, 15, 20]
+}
+
+test "equal keys are in the order of their slots, whichever came first" {
+  var table = new_table(Limits { slots: 5, allowance: 3 })
+  for slot in [3, 0, 4, 1] { table.submit(put(slot, 7)) }
+  run_round(edit table)
+  expect table.rows().map(row => row.slot) == [0, 1, 3, 4]
+}
+
+test "a table can be emptied, and removing from an empty slot does nothing" {
+  var table = new_table(Limits { slots: 1, allowance: 1 })
+  table.submit(put(0, 7))
+  run_round(edit table)
+  table.submit(:remove(0))
+  table.submit(:remove(0))
+  run_round(edit table)
+  expect table.rows().is_empty()
+}
+
+test "a tick does nothing between rounds, and a round can't be started twice" {
+  var table = new_table(Limits { slots: 2, allowance: 1 })
+  table.submit(put(0, 7))
+  expect table.tick() == :idle and table.rows().is_empty()
+  _ = table.start()
+  expect table.tick() == :working
+  expect table.start() fails :round_is_running
+  expect finish_round(edit table) == 1 and table.tick() == :idle
+}
+
+test "a change to a slot that doesn't exist is refused" {
+  var table = new_table(Limits { slots: 2, allowance: 1 })
+  expect table.submit(put(2, 7)) fails :no_such_slot
+  expect table.submit(:remove(1 << 56)) fails :no_such_slot
+}
+
+test "a key can have several parts, and a value needn't have an order" {
+  blank = Row { slot: 0, key: (u8(0), 0), value: 0.0 }
+  var table = Table.new(Limits { slots: 3, allowance: 100 }, blank)
+  table.submit(:put(Row { slot: 0, key: (u8(2), Int.min_value()), value: 0.5 }))
+  table.submit(:put(Row { slot: 1, key: (u8(1), Int.max_value()), value: 1.5 }))
+  table.submit(:put(Row { slot: 2, key: (u8(1), Int.min_value()), value: 2.5 }))
+  _ = table.start()
+  expect table.tick() == :finished
+  expect table.rows().map(row => row.value) == [2.5, 1.5, 0.5]
+}
