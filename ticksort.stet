@@ -6,6 +6,7 @@
 
 pub module
 
+import ./src/changes { ChangeList }
 import ./src/row
 import ./src/slots { Slots }
 import ./src/sort { MergeSort }
@@ -18,6 +19,8 @@ pub type Positive = Size where it >= 1
 pub data Limits {
   // The most rows that the table can hold. Slots are numbered from 0.
   slots: Positive,
+  // The most changes that can wait for the next round.
+  waiting: Size,
   // The most steps that one tick may take.
   allowance: Positive,
 }
@@ -26,12 +29,13 @@ pub data Limits {
 pub type Status = idle | working | finished
 
 // Why a call was refused. A call that's refused changes nothing.
-pub type Refusal = no_such_slot | round_is_running
+pub type Refusal = no_such_slot | waiting_list_is_full | round_is_running
 
 Refusal is Shown {
   fn text(self) -> Text {
     match self {
       :no_such_slot => "the change's slot isn't below Limits.slots"
+      :waiting_list_is_full => "Limits.waiting changes are already waiting for the next round"
       :round_is_running => "a round is already running"
     }
   }
@@ -40,6 +44,9 @@ Refusal is Shown {
 pub type Table<K: Plain + Ordered + Key, V: Plain> {
   pub readonly limits: Limits,
   slots: Slots<K, V>,
+  // `start` swaps these two, so the whole waiting list is free again as soon as a round starts.
+  waiting: ChangeList<K, V>,
+  round_changes: ChangeList<K, V>,
   is_running: Bool,
   // How many slots the round has copied into `sort`.
   gathered: Size,
@@ -55,6 +62,8 @@ pub fn Table.new(limits: Limits, blank: Row<K, V>) -> Table<K, V> {
   Table {
     limits,
     slots: Slots.new(limits.slots),
+    waiting: ChangeList.new(limits.waiting),
+    round_changes: ChangeList.new(limits.waiting),
     is_running: false,
     gathered: 0,
     sort: MergeSort.new(limits.slots, blank),
@@ -66,16 +75,28 @@ pub fn Table.new(limits: Limits, blank: Row<K, V>) -> Table<K, V> {
 // The last finished order, by rising key and then by rising slot. It isn't copied.
 pub fn Table.rows(self) -> [Row<K, V>] { @published[..@published_size] }
 
-// Accepts a change, which readers will see when the next round to start has finished.
+// How many changes are in the waiting list.
+pub fn Table.waiting_count(self) -> Size { @waiting.size() }
+
+// Accepts a change, which readers will see when the next round to start has finished. Between
+// rounds it needs no room in the waiting list if that's empty, so a new table can be filled at
+// once.
 pub fn Table.submit(edit self, change: Change<K, V>) fails Refusal {
   if change.slot() >= @limits.slots { fail :no_such_slot }
-  if @is_running { fail :round_is_running }
-  @slots.apply(change)
+
+  // A change mustn't reach the slots while a round reads them, or overtake one that's waiting.
+  if @is_running or @waiting.size() > 0 {
+    if @waiting.is_full() { fail :waiting_list_is_full }
+    @waiting.push(change)
+  } else {
+    @slots.apply(change)
+  }
 }
 
 // Starts a round. It takes no steps, which are all left to `tick`.
 pub fn Table.start(edit self) fails Refusal {
   if @is_running { fail :round_is_running }
+  swap(edit @waiting, edit @round_changes)
   @gathered = 0
   @is_running = true
 }
@@ -85,7 +106,7 @@ pub fn Table.tick(edit self) -> Status {
   if not @is_running { return :idle }
 
   // Each phase either ends or uses up the allowance, so none begins before the one above has ended.
-  var steps = 0
+  var steps = @round_changes.apply_to(edit @slots, @limits.allowance)
   if @gathered < @limits.slots {
     count = min(@limits.allowance - steps, @limits.slots - @gathered)
     @sort.load(@slots.rows[@gathered..@gathered + count])

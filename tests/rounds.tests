@@ -2,7 +2,7 @@ import ticksort { Limits, Row, Table }
 import ./helpers { finish_round, keys, new_table, put, run_round }
 
 test "readers see the previous order until the round's last tick" {
-  var table = new_table(Limits { slots: 5, allowance: each(1..=20) })
+  var table = new_table(Limits { slots: 5, waiting: 0, allowance: each(1..=20) })
   for slot, key in [30, 10, 20] { table.submit(put(slot, key)) }
   expect table.rows().is_empty()
   run_round(edit table)
@@ -17,14 +17,14 @@ test "readers see the previous order until the round's last tick" {
 }
 
 test "equal keys are in the order of their slots, whichever came first" {
-  var table = new_table(Limits { slots: 5, allowance: 3 })
+  var table = new_table(Limits { slots: 5, waiting: 0, allowance: 3 })
   for slot in [3, 0, 4, 1] { table.submit(put(slot, 7)) }
   run_round(edit table)
   expect table.rows().map(row => row.slot) == [0, 1, 3, 4]
 }
 
 test "a table can be emptied, and removing from an empty slot does nothing" {
-  var table = new_table(Limits { slots: 1, allowance: 1 })
+  var table = new_table(Limits { slots: 1, waiting: 0, allowance: 1 })
   table.submit(put(0, 7))
   run_round(edit table)
   table.submit(:remove(0))
@@ -34,7 +34,7 @@ test "a table can be emptied, and removing from an empty slot does nothing" {
 }
 
 test "a tick does nothing between rounds, and a round can't be started twice" {
-  var table = new_table(Limits { slots: 2, allowance: 1 })
+  var table = new_table(Limits { slots: 2, waiting: 0, allowance: 1 })
   table.submit(put(0, 7))
   expect table.tick() == :idle and table.rows().is_empty()
   _ = table.start()
@@ -44,14 +44,14 @@ test "a tick does nothing between rounds, and a round can't be started twice" {
 }
 
 test "a change to a slot that doesn't exist is refused" {
-  var table = new_table(Limits { slots: 2, allowance: 1 })
+  var table = new_table(Limits { slots: 2, waiting: 0, allowance: 1 })
   expect table.submit(put(2, 7)) fails :no_such_slot
   expect table.submit(:remove(1 << 56)) fails :no_such_slot
 }
 
 test "a key can have several parts, and a value needn't have an order" {
   blank = Row { slot: 0, key: (u8(0), 0), value: 0.0 }
-  var table = Table.new(Limits { slots: 3, allowance: 100 }, blank)
+  var table = Table.new(Limits { slots: 3, waiting: 0, allowance: 100 }, blank)
   table.submit(:put(Row { slot: 0, key: (u8(2), Int.min_value()), value: 0.5 }))
   table.submit(:put(Row { slot: 1, key: (u8(1), Int.max_value()), value: 1.5 }))
   table.submit(:put(Row { slot: 2, key: (u8(1), Int.min_value()), value: 2.5 }))

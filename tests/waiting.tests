@@ -1,0 +1,54 @@
+import ticksort { Limits }
+import ./helpers { finish_round, keys, new_table, put, run_round }
+
+test "a change that arrives during a round waits for the next one" {
+  var table = new_table(Limits { slots: 4, waiting: 2, allowance: 1 })
+  for slot, key in [30, 10, 20] { table.submit(put(slot, key)) }
+  _ = table.start()
+  for _ in 0..each(0..10) { expect table.tick() == :working }
+  table.submit(put(3, 5))
+  table.submit(:remove(0))
+  _ = finish_round(edit table)
+  expect keys(table) == [10, 20, 30] and table.waiting_count() == 2
+  run_round(edit table)
+  expect keys(table) == [5, 10, 20] and table.waiting_count() == 0
+}
+
+test "a full list refuses a change, and has room for it once the next round starts" {
+  var table = new_table(Limits { slots: 4, waiting: 2, allowance: 1 })
+  _ = table.start()
+  table.submit(put(0, 1))
+  table.submit(put(1, 2))
+  expect table.submit(put(2, 3)) fails :waiting_list_is_full
+  _ = finish_round(edit table)
+  expect table.submit(put(2, 3)) fails :waiting_list_is_full
+
+  _ = table.start()
+  table.submit(put(2, 3))
+  table.submit(put(3, 4))
+  _ = finish_round(edit table)
+  expect keys(table) == [1, 2]
+  run_round(edit table)
+  expect keys(table) == [1, 2, 3, 4]
+}
+
+test "a change between rounds doesn't overtake one that's waiting" {
+  var table = new_table(Limits { slots: 1, waiting: 2, allowance: 1 })
+  _ = table.start()
+  table.submit(put(0, 1))
+  _ = finish_round(edit table)
+  table.submit(put(0, 2))
+  run_round(edit table)
+  expect keys(table) == [2]
+}
+
+test "with no waiting list, changes are accepted only between rounds" {
+  var table = new_table(Limits { slots: 2, waiting: 0, allowance: 1 })
+  table.submit(put(0, 1))
+  _ = table.start()
+  expect table.submit(put(1, 2)) fails :waiting_list_is_full
+  _ = finish_round(edit table)
+  table.submit(put(1, 2))
+  run_round(edit table)
+  expect keys(table) == [1, 2]
+}
