@@ -10,20 +10,14 @@ import ./src/changes { ChangeList }
 import ./src/row
 import ./src/slots { Slots }
 import ./src/sort { MergeSort }
+import ./src/work
 
 pub type Row<K: Plain + Ordered + Key, V: Plain> = row.Row<K, V>
 pub type Change<K: Plain + Ordered + Key, V: Plain> = slots.Change<K, V>
-
-pub type Positive = Size where it >= 1
-
-pub data Limits {
-  // The most rows that the table can hold. Slots are numbered from 0.
-  slots: Positive,
-  // The most changes that can wait for the next round.
-  waiting: Size,
-  // The most steps that one tick may take.
-  allowance: Positive,
-}
+pub type Positive = work.Positive
+pub type Limits = work.Limits
+pub type Work = work.Work
+pub type Progress = work.Progress
 
 // What a tick did. `finished` means that readers now see a new order.
 pub type Status = idle | working | finished
@@ -43,11 +37,13 @@ Refusal is Shown {
 
 pub type Table<K: Plain + Ordered + Key, V: Plain> {
   pub readonly limits: Limits,
+  pub readonly progress: Progress,
+  // Whether a change has been accepted since the last round started.
+  has_new_changes: Bool,
   slots: Slots<K, V>,
   // `start` swaps these two, so the whole waiting list is free again as soon as a round starts.
   waiting: ChangeList<K, V>,
   round_changes: ChangeList<K, V>,
-  is_running: Bool,
   // How many slots the round has copied into `sort`.
   gathered: Size,
   sort: MergeSort<K, V>,
@@ -61,10 +57,11 @@ pub type Table<K: Plain + Ordered + Key, V: Plain> {
 pub fn Table.new(limits: Limits, blank: Row<K, V>) -> Table<K, V> {
   Table {
     limits,
+    progress: Progress {},
+    has_new_changes: false,
     slots: Slots.new(limits.slots),
     waiting: ChangeList.new(limits.waiting),
     round_changes: ChangeList.new(limits.waiting),
-    is_running: false,
     gathered: 0,
     sort: MergeSort.new(limits.slots, blank),
     published: List.filled(limits.slots, blank),
@@ -79,31 +76,44 @@ pub fn Table.rows(self) -> [Row<K, V>] { @published[..@published_size] }
 pub fn Table.waiting_count(self) -> Size { @waiting.size() }
 
 // Accepts a change, which readers will see when the next round to start has finished. Between
-// rounds it needs no room in the waiting list if that's empty, so a new table can be filled at
-// once.
+// rounds, a change only waits if others are waiting, so a new table can be filled at once.
 pub fn Table.submit(edit self, change: Change<K, V>) fails Refusal {
   if change.slot() >= @limits.slots { fail :no_such_slot }
 
   // A change mustn't reach the slots while a round reads them, or overtake one that's waiting.
-  if @is_running or @waiting.size() > 0 {
+  if @progress.is_running or @waiting.size() > 0 {
     if @waiting.is_full() { fail :waiting_list_is_full }
     @waiting.push(change)
   } else {
     @slots.apply(change)
   }
+
+  @has_new_changes = true
 }
 
-// Starts a round. It takes no steps, which are all left to `tick`.
-pub fn Table.start(edit self) fails Refusal {
-  if @is_running { fail :round_is_running }
+// Whether no round is running, and there are changes that readers haven't seen.
+pub fn Table.is_round_due(self) -> Bool { @has_new_changes and not @progress.is_running }
+
+// The most that the next round can need, if no more changes come before it starts.
+pub fn Table.next_round(self) -> Work {
+  // Any change that hasn't been applied yet may add a row.
+  rows = min(@slots.filled + @round_changes.size() + @waiting.size(), @limits.slots)
+  @limits.work_for(rows, changes: @waiting.size())
+}
+
+// Starts a round, and announces the most that it can need. All of its steps are left to `tick`.
+pub fn Table.start(edit self) -> Work fails Refusal {
+  if @progress.is_running { fail :round_is_running }
+  @progress = Progress { is_running: true, announced: @next_round() }
   swap(edit @waiting, edit @round_changes)
   @gathered = 0
-  @is_running = true
+  @has_new_changes = false
+  @progress.announced
 }
 
 // Takes the round's next `limits.allowance` steps, or its last ones.
 pub fn Table.tick(edit self) -> Status {
-  if not @is_running { return :idle }
+  if not @progress.is_running { return :idle }
 
   // Each phase either ends or uses up the allowance, so none begins before the one above has ended.
   var steps = @round_changes.apply_to(edit @slots, @limits.allowance)
@@ -115,9 +125,11 @@ pub fn Table.tick(edit self) -> Status {
   }
 
   steps += @sort.advance(@limits.allowance - steps)
+  @progress.used.steps += steps
+  @progress.used.ticks += 1
   if @gathered < @limits.slots or not @sort.is_done() { return :working }
 
   @published_size = @sort.unload(edit @published)
-  @is_running = false
+  @progress.is_running = false
   :finished
 }

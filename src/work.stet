@@ -1,0 +1,34 @@
+// Amounts of work: what a round may need, and how far it has got.
+
+import ./sort
+
+pub type Positive = Size where it >= 1
+
+pub data Limits {
+  // The most rows that the table can hold. Slots are numbered from 0.
+  slots: Positive,
+  // The most changes that can wait for the next round.
+  waiting: Size,
+  // The most steps that one tick may take.
+  allowance: Positive,
+}
+
+pub data Work { steps: Int = 0, ticks: Int = 0 }
+
+// The most that any round of any table with these limits can need.
+pub fn Limits.worst_case(self) -> Work { @work_for(rows: @slots, changes: @waiting) }
+
+// What a round needs to apply this many changes and sort this many rows, whatever their keys are.
+pub fn Limits.work_for(self, rows: Size, changes: Size) -> Work {
+  steps = changes + @slots + sort.steps_to_sort(rows)
+  Work { steps, ticks: steps.ceil_div(@allowance) }
+}
+
+// The state of the round that's running, or else of the last one.
+pub data Progress { is_running: Bool = false, used: Work = Work {}, announced: Work = Work {} }
+
+// How much of the announced total has been used, rounded down. It's 100 when no round is running.
+pub fn Progress.percent(self) -> Int {
+  if @used.steps >= @announced.steps or not @is_running { return 100 }
+  Int(i128(@used.steps) * 100 / @announced.steps)
+}

@@ -1,0 +1,61 @@
+import ticksort { Limits, Work }
+import ./helpers { finish_round, new_table, put, run_round }
+
+test "the worst case is known from the limits alone" {
+  // That's 16 changes, 1,000 slots and ten passes over 1,000 rows.
+  limits = Limits { slots: 1000, waiting: 16, allowance: 100 }
+  expect limits.worst_case() == Work { steps: 11_016, ticks: 111 }
+  expect limits.work_for(rows: 8, changes: 0) == Work { steps: 1024, ticks: 11 }
+  expect Limits { slots: 1, waiting: 0, allowance: 1 }.worst_case() == Work { steps: 1, ticks: 1 }
+}
+
+test "the largest limits don't overflow" {
+  limits = Limits { slots: 1 << 56, waiting: 1 << 56, allowance: 1 }
+  expect limits.worst_case() == Work { steps: 58 << 56, ticks: 58 << 56 }
+}
+
+test "a full table with a full waiting list needs exactly the worst case" {
+  limits = Limits { slots: each(1, 2, 7, 16, 17), waiting: 3, allowance: each(1, 2, 5, 500) }
+  var table = new_table(limits)
+  for slot in 0..limits.slots { table.submit(put(slot, -slot)) }
+  _ = table.start()
+  for key in 0..3 { table.submit(put(0, key)) }
+  _ = finish_round(edit table)
+
+  expect table.next_round() == limits.worst_case() and table.start() == limits.worst_case()
+  expect finish_round(edit table) == limits.worst_case().ticks
+  expect table.progress.used == limits.worst_case()
+}
+
+test "progress rises by the allowance on each tick" {
+  var table = new_table(Limits { slots: 4, waiting: 0, allowance: 5 })
+  for slot in 0..4 { table.submit(put(slot, -slot)) }
+  expect table.start() == Work { steps: 12, ticks: 3 } and table.progress.percent() == 0
+  expect table.tick() == :working and table.progress.percent() == 41
+  expect table.tick() == :working and table.progress.used == Work { steps: 10, ticks: 2 }
+  expect table.tick() == :finished and table.progress.percent() == 100
+}
+
+test "a round finishes early if its changes added no rows" {
+  var table = new_table(Limits { slots: 4, waiting: 2, allowance: 1 })
+  _ = table.start()
+  table.submit(:remove(0))
+  table.submit(:remove(1))
+  _ = finish_round(edit table)
+  expect table.start().ticks == 8 and finish_round(edit table) == 6
+  expect table.progress.percent() == 100
+}
+
+test "a round is due when there are changes that no round has taken" {
+  var table = new_table(Limits { slots: 2, waiting: 1, allowance: 1 })
+  expect not table.is_round_due()
+  table.submit(put(0, 1))
+  expect table.is_round_due()
+  _ = table.start()
+  table.submit(put(1, 2))
+  expect not table.is_round_due()
+  _ = finish_round(edit table)
+  expect table.is_round_due()
+  run_round(edit table)
+  expect not table.is_round_due()
+}
