@@ -1,0 +1,127 @@
+// Compares the table with a plain one that applies each change and sorts each round all at once.
+
+import random
+import ticksort { Change, Limits, Refusal, Row, Work }
+import ./helpers { TestTable, new_table }
+
+type Model {
+  limits: Limits,
+  // Every change that was accepted is here at once.
+  latest: Map<Size, Row<Int, Int>> = Map(),
+  waiting_count: Int = 0,
+  visible: List<Row<Int, Int>> = [],
+  round: Round? = none,
+}
+
+type Round { answer: List<Row<Int, Int>>, announced: Work, ticks: Int = 0 }
+
+fn Model.refusal(self, slot: Size) -> Refusal? {
+  if slot >= @limits.slots { return :no_such_slot }
+  if @must_wait() and @waiting_count == @limits.waiting { :waiting_list_is_full } else { none }
+}
+
+fn Model.must_wait(self) -> Bool { @round is not none or @waiting_count > 0 }
+
+fn Model.submit(edit self, edit table: TestTable, slot: Size, row: Row<Int, Int>?) {
+  change: Change<Int, Int> = if row is some(added) { :put(added) } else { :remove(slot) }
+  if @refusal(slot) is some(expected) {
+    expect table.submit(change) fails refusal and refusal == expected
+    return
+  }
+
+  table.submit(change)
+  if @must_wait() { @waiting_count += 1 }
+  if row is some(added) { @latest[slot] = added } else { _ = @latest.swap_remove(slot) }
+}
+
+fn Model.start(edit self, edit table: TestTable) {
+  if @round is not none {
+    expect table.start() fails :round_is_running
+    return
+  }
+
+  forecast = table.next_round()
+  announced = table.start()
+  expect announced == forecast and announced.ticks <= @limits.worst_case().ticks
+  @round = Round { answer: @latest.values().sorted_by(row => (row.key, row.slot)), announced }
+  @waiting_count = 0
+}
+
+fn Model.tick(edit self, edit table: TestTable) {
+  steps_before = table.progress.used.steps
+  status = table.tick()
+  steps = table.progress.used.steps - steps_before
+  expect (status == :idle) == (@round is none)
+  edit round = @round else {
+    expect steps == 0
+    return
+  }
+
+  round.ticks += 1
+  expect table.progress.used.ticks == round.ticks and round.ticks <= round.announced.ticks
+  expect table.progress.used.steps <= round.announced.steps
+  expect 1 <= steps <= @limits.allowance and (status == :finished or steps == @limits.allowance)
+  if status == :finished {
+    @visible = round.answer
+    @round = none
+  }
+}
+
+// Slots and keys are few, so that they're often used twice.
+type Small = Int where 0 <= it <= 6
+type Call = put(Small, Small) | remove(Small) | start | tick
+
+fn Model.call(edit self, edit table: TestTable, call: Call, value: Int) {
+  match call {
+    :put(slot, key) => @submit(edit table, slot, Row { slot, key: Int(key), value })
+    :remove(slot) => @submit(edit table, slot, none)
+    :start => @start(edit table)
+    :tick => @tick(edit table)
+  }
+
+  @expect_same(table)
+}
+
+fn Model.expect_same(self, table: TestTable) {
+  expect table.rows() == @visible and table.waiting_count() == @waiting_count
+  expect table.progress.is_running == (@round is not none)
+}
+
+// Runs rounds until none is due, and expects readers to see every change that was accepted.
+fn Model.settle(edit self, edit table: TestTable) {
+  while table.is_round_due() or table.progress.is_running {
+    @call(edit table, if table.is_round_due() { :start } else { :tick }, 0)
+  }
+
+  expect table.rows() == @latest.values().sorted_by(row => (row.key, row.slot))
+}
+
+test "any calls agree with the model" (
+  size: Small,
+  waiting: Small,
+  pace: Small,
+  calls: List<Call>,
+) {
+  limits = Limits { slots: size + 1, waiting, allowance: pace + 1 }
+  var table = new_table(limits), model = Model { limits }
+  for value, call in calls { model.call(edit table, call, value) }
+  model.settle(edit table)
+}
+
+test "a long run of changes during rounds agrees with the model" {
+  limits = Limits { slots: each(13, 64, 100), waiting: each(1, 20), allowance: each(3, 40) }
+  var table = new_table(limits), model = Model { limits }, rng = random.new(7)
+  for value in 0..3000 {
+    slot = rng.below(limits.slots + 1)
+    match rng.below(10) {
+      0..=2 => model.submit(edit table, slot, Row { slot, key: rng.below(30), value })
+      3 => model.submit(edit table, slot, none)
+      4 => model.start(edit table)
+      else => model.tick(edit table)
+    }
+
+    model.expect_same(table)
+  }
+
+  model.settle(edit table)
+}
