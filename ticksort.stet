@@ -6,10 +6,12 @@
 
 pub module
 
+must not panic
+
 import ./src/changes { ChangeList }
 import ./src/row
 import ./src/slots { Slots }
-import ./src/sort { MergeSort }
+import ./src/sort { MergeSort, more_rows_take_more_steps, steps_in_passes }
 import ./src/work
 
 pub type Row<K: Plain + Ordered + Key, V: Plain> = row.Row<K, V>
@@ -50,6 +52,37 @@ pub type Table<K: Plain + Ordered + Key, V: Plain> {
   // The last finished order is the first `published_size` of these.
   published: List<Row<K, V>>,
   published_size: Size,
+}
+  // No round goes past what it announced, and one that has used all its ticks has finished.
+  claim @progress.used.steps <= @progress.announced.steps
+  claim @progress.used.ticks + Int(@progress.is_running) <= @progress.announced.ticks
+
+  // The buffers have the sizes that the limits give.
+  claim @slots.rows.size == @limits.slots and @sort.capacity() == @limits.slots
+  claim @published_size <= @published.size and @published.size == @limits.slots
+  claim @waiting.capacity() == @limits.waiting and @round_changes.capacity() == @limits.waiting
+  claim @waiting.fits(@limits.slots) and @round_changes.fits(@limits.slots)
+  claim not @waiting.is_partly_applied() and @gathered <= @limits.slots
+
+  // The phases come in order: apply the changes, gather the rows, and sort them.
+  claim @round_changes.size() == 0 or (@progress.is_running and @gathered == 0)
+  claim if @progress.is_running {
+    @sort.size == @slots.rows[..@gathered].count(slot => slot is not none)
+  } else {
+    @sort.size == 0
+  }
+
+  // What's left of a round fits in what's left of its total.
+  claim if @progress.is_running {
+    @progress.used.steps == @progress.used.ticks * @limits.allowance
+      and @progress.announced.steps <= @progress.announced.ticks * @limits.allowance
+      and 0 < @most_steps_left() <= @progress.announced.steps - @progress.used.steps
+  }
+
+spec fn Table.most_steps_left(self) -> Int {
+  if @gathered == @limits.slots { return @sort.steps_left() }
+  rows = min(@slots.filled + @round_changes.size(), @limits.slots)
+  @round_changes.size() + @limits.slots - @gathered + steps_in_passes(1, rows)
 }
 
 // Makes an empty table, with all the memory that it will ever use. `blank` is any row. It only
@@ -96,13 +129,23 @@ pub fn Table.is_round_due(self) -> Bool { @has_new_changes and not @progress.is_
 
 // The most that the next round can need, if no more changes come before it starts.
 pub fn Table.next_round(self) -> Work {
+  claim result.steps <= @limits.worst_case().steps and result.ticks <= @limits.worst_case().ticks
+
   // Any change that hasn't been applied yet may add a row.
   rows = min(@slots.filled + @round_changes.size() + @waiting.size(), @limits.slots)
+  proof more_rows_take_more_steps(1, rows, @limits.slots)
   @limits.work_for(rows, changes: @waiting.size())
 }
 
 // Starts a round, and announces the most that it can need. All of its steps are left to `tick`.
 pub fn Table.start(edit self) -> Work fails Refusal {
+  claim fails == old @progress.is_running
+  claim if fails { identical(self, old self) }
+  claim if succeeds {
+    result == (old self).next_round()
+      and @progress == Progress { is_running: true, announced: result }
+  }
+
   if @progress.is_running { fail :round_is_running }
   @progress = Progress { is_running: true, announced: @next_round() }
   swap(edit @waiting, edit @round_changes)
@@ -113,10 +156,27 @@ pub fn Table.start(edit self) -> Work fails Refusal {
 
 // Takes the round's next `limits.allowance` steps, or its last ones.
 pub fn Table.tick(edit self) -> Status {
+  // A tick takes its whole allowance unless it finishes, and never more.
+  claim (result == :idle) == not old @progress.is_running
+  claim (result == :working) == @progress.is_running
+  claim @progress.used.steps <= old @progress.used.steps + @limits.allowance
+  claim if result == :working {
+    @progress.used.steps == old @progress.used.steps + @limits.allowance
+  }
+
+  claim @progress.used.ticks == old @progress.used.ticks + Int(result != :idle)
+  claim @progress.announced == old @progress.announced
+
   if not @progress.is_running { return :idle }
 
   // Each phase either ends or uses up the allowance, so none begins before the one above has ended.
   var steps = @round_changes.apply_to(edit @slots, @limits.allowance)
+  proof more_rows_take_more_steps(
+    1,
+    min(@slots.filled + @round_changes.size(), @limits.slots),
+    min(old @slots.filled + (old @round_changes).size(), @limits.slots),
+  )
+
   if @gathered < @limits.slots {
     count = min(@limits.allowance - steps, @limits.slots - @gathered)
     @sort.load(@slots.rows[@gathered..@gathered + count])

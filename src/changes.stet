@@ -8,6 +8,17 @@ pub type ChangeList<K: Plain + Ordered + Key, V: Plain> {
   applied: Size,
   end: Size,
 }
+  claim @applied <= @end <= @changes.size and (@applied < @end or @end == 0)
+
+pub spec fn ChangeList.capacity(self) -> Int { @changes.size }
+
+pub spec fn ChangeList.pending(self) -> [Change<K, V>] { @changes[@applied..@end] }
+
+pub spec fn ChangeList.is_partly_applied(self) -> Bool { @applied > 0 }
+
+pub spec fn ChangeList.fits(self, slot_count: Int) -> Bool {
+  every at in @applied..@end { @changes[at].slot() < slot_count }
+}
 
 pub fn ChangeList.new(capacity: Size) -> ChangeList<K, V> {
   ChangeList { changes: List.filled(capacity, :remove(0)), applied: 0, end: 0 }
@@ -27,8 +38,18 @@ pub fn ChangeList.push(edit self, change: Change<K, V>) {
 // Applies as many changes as are allowed, at one step each, and returns how many that was. The list
 // gets its room back once all of them have been applied.
 pub fn ChangeList.apply_to(edit self, edit slots: Slots<K, V>, allowance: Size) -> Size {
+  proved require @fits(slots.rows.size)
+  claim result == min(allowance, (old self).size()) and @size() == (old self).size() - result
+  claim slots.rows.size == old slots.rows.size and slots.filled <= old slots.filled + result
+  claim @fits(slots.rows.size) and @capacity() == (old self).capacity()
+
   count = min(allowance, @size())
-  for change in @changes[@applied..@applied + count] { slots.apply(change) }
+  for done in 0..count {
+    invariant slots.rows.size == old slots.rows.size and slots.filled <= old slots.filled + done
+
+    slots.apply(@changes[@applied + done])
+  }
+
   @applied += count
   if @applied == @end { (@applied, @end) = (0, 0) }
   count

@@ -17,6 +17,9 @@ pub type Merge {
   left_end: Size,
   right_end: Size,
 }
+  claim @start <= @left <= @middle <= @right <= @end
+  claim @start <= @left_end <= @middle <= @right_end <= @end
+  claim @left + @right <= @left_end + @right_end
 
 // The merge of the two runs of `width` rows at `start`, either of which `size` may cut short.
 pub fn Merge.new(start: Size, width: Size, size: Size) -> Merge {
@@ -40,6 +43,11 @@ pub inline fn Merge.advance<K: Plain + Ordered + Key, V: Plain>(
   edit to: [Row<K, V>],
   allowance: Size,
 ) -> Size {
+  require @end <= from.size, @end <= to.size
+  claim result == min(allowance, (old self).steps_left())
+  claim @steps_left() == (old self).steps_left() - result
+  claim @start == old @start and @middle == old @middle and @end == old @end
+
   steps = min(allowance, @steps_left())
   twin_steps = min(steps / 2, @shortest_run())
   @merge_both_ends(from, edit to, twin_steps)
@@ -61,10 +69,18 @@ inline fn Merge.merge_both_ends<K: Plain + Ordered + Key, V: Plain>(
   edit to: [Row<K, V>],
   count: Size,
 ) {
+  proved require @end <= from.size, @end <= to.size
+  proved require count <= @shortest_run(), 2 * count <= @steps_left()
+  claim @front() == (old self).front() + count and @back() == (old self).back() - count
+
   front = @front()
   back = @back()
   var left = @left, right = @right, left_end = @left_end, right_end = @right_end
   for taken in 0..count {
+    invariant @left <= left and @right <= right and left + right == @left + @right + taken
+    invariant left_end <= @left_end and right_end <= @right_end
+    invariant left_end + right_end == @left_end + @right_end - taken
+
     is_right_first = from[right].is_before(from[left])
     to[front + taken] = from[if is_right_first { right } else { left }]
     right += Int(is_right_first)
@@ -86,9 +102,15 @@ inline fn Merge.merge_front<K: Plain + Ordered + Key, V: Plain>(
   edit to: [Row<K, V>],
   count: Size,
 ) {
+  proved require @end <= from.size, @end <= to.size, count <= @steps_left()
+  claim @front() == (old self).front() + count
+
   front = @front()
   var left = @left, right = @right
   for taken in 0..count {
+    invariant @left <= left <= @middle and @right <= right <= @end
+    invariant left + right == @left + @right + taken
+
     is_right_first = left == @middle or (right < @end and from[right].is_before(from[left]))
     to[front + taken] = from[if is_right_first { right } else { left }]
     right += Int(is_right_first)

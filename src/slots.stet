@@ -16,12 +16,14 @@ pub type Slots<K: Plain + Ordered + Key, V: Plain> {
   pub readonly rows: List<Row<K, V>?>,
   pub readonly filled: Size,
 }
+  claim @filled == @rows.count(slot => slot is not none)
 
 pub fn Slots.new(count: Size) -> Slots<K, V> { Slots { rows: List.filled(count, none), filled: 0 } }
 
 // This is one step, since it moves one row.
 pub fn Slots.apply(edit self, change: Change<K, V>) {
   require change.slot() < @rows.size
+  claim @rows.size == old @rows.size and @filled <= old @filled + 1
 
   match change {
     :put(row) => {

@@ -12,13 +12,62 @@ pub type MergeSort<K: Plain + Ordered + Key, V: Plain> {
   width: Size,
   merge: Merge,
 }
+  claim @size <= @rows.size and @merged.size == @rows.size and @width >= 1
+  claim is_in_pass(@merge, @width, @size)
+
+pub spec fn MergeSort.capacity(self) -> Int { @rows.size }
+
+pub spec fn MergeSort.steps_left(self) -> Int { steps_from(@merge, @width, @size) }
+
+// Unless the sort is done, the merge is an unfinished one of two runs of this width.
+spec fn is_in_pass(merge: Merge, width: Int, size: Int) -> Bool {
+  width >= size
+    or (merge.steps_left() > 0
+      and merge.middle == min(merge.start + width, size)
+      and merge.end == min(merge.middle + width, size))
+}
+
+spec fn steps_from(merge: Merge, width: Int, size: Int) -> Int {
+  if width >= size { return 0 }
+  merge.steps_left() + size - merge.end + steps_in_passes(2 * width, size)
+}
+
+// The steps in the passes from this width on.
+pub spec fn steps_in_passes(width: Int, size: Int) -> Int {
+  decreases max(size - width, 0)
+  claim result >= 0
+
+  if width < 1 or width >= size { 0 } else { size + steps_in_passes(2 * width, size) }
+}
+
+pub proof fn more_rows_take_more_steps(width: Int, fewer: Int, more: Int) {
+  decreases max(more - width, 0)
+  claim if fewer <= more {
+    steps_in_passes(width, fewer) <= steps_in_passes(width, more)
+  }
+
+  if 1 <= width < more { more_rows_take_more_steps(2 * width, fewer, more) }
+}
+
+proof fn passes_are_bits(pass: Int, size: Size) {
+  require size >= 1, 0 <= pass <= (size - 1).bit_width()
+  decreases 64 - pass
+  claim steps_in_passes(1 << pass, size) == size * ((size - 1).bit_width() - pass)
+
+  if pass < (size - 1).bit_width() { passes_are_bits(pass + 1, size) }
+}
 
 // The number of steps that sorting any `size` rows takes, which is size * ceil(log2(size)).
 pub fn steps_to_sort(size: Size) -> Int {
+  claim result == steps_in_passes(1, size) and result <= 56 * size
+
+  proof if size > 0 { passes_are_bits(0, size) }
   if size == 0 { 0 } else { size * (size - 1).bit_width() }
 }
 
 pub fn MergeSort.new(capacity: Size, blank: Row<K, V>) -> MergeSort<K, V> {
+  claim result.size == 0 and result.capacity() == capacity
+
   MergeSort {
     rows: List.filled(capacity, blank),
     merged: List.filled(capacity, blank),
@@ -31,9 +80,13 @@ pub fn MergeSort.new(capacity: Size, blank: Row<K, V>) -> MergeSort<K, V> {
 // Adds the rows of the slots that have one, and starts the sort from its first pass.
 pub fn MergeSort.load(edit self, slots: [Row<K, V>?]) {
   require slots.size <= @rows.size - @size
+  claim @size == old @size + slots.count(slot => slot is not none)
+  claim @steps_left() == steps_in_passes(1, @size) and @capacity() == (old self).capacity()
 
   var size = @size
-  for slot in slots {
+  for at, slot in slots {
+    invariant size == @size + slots[..at].count(each => each is not none) and size <= @size + at
+
     if slot is some(row) {
       @rows[size] = row
       size += 1
@@ -45,12 +98,25 @@ pub fn MergeSort.load(edit self, slots: [Row<K, V>?]) {
   @merge = Merge.new(0, 1, size)
 }
 
-pub fn MergeSort.is_done(self) -> Bool { @width >= @size }
+pub fn MergeSort.is_done(self) -> Bool {
+  claim result == (@steps_left() == 0)
+
+  @width >= @size
+}
 
 // Takes as many steps as are allowed and needed, and returns how many that was.
 pub fn MergeSort.advance(edit self, allowance: Size) -> Size {
+  claim result == min(allowance, (old self).steps_left())
+  claim @steps_left() == (old self).steps_left() - result
+  claim @size == old @size and @capacity() == (old self).capacity()
+
   var steps = 0, merge = @merge
   while steps < allowance and @width < @size {
+    invariant 0 <= steps <= allowance and @width >= 1 and is_in_pass(merge, @width, @size)
+    invariant @rows.size == old @rows.size and @merged.size == @rows.size
+    invariant steps + steps_from(merge, @width, @size) == (old self).steps_left()
+    decreases allowance - steps
+
     steps += merge.advance(@rows, edit @merged, allowance - steps)
     if merge.steps_left() > 0 { break }
 
@@ -71,6 +137,8 @@ pub fn MergeSort.advance(edit self, allowance: Size) -> Size {
 // sort is then empty.
 pub fn MergeSort.unload(edit self, edit buffer: List<Row<K, V>>) -> Size {
   require @is_done(), buffer.size == @rows.size
+  claim result == old @size and @size == 0
+  claim buffer.size == @capacity() and @capacity() == (old self).capacity()
 
   swap(edit @rows, edit buffer)
   @merge = Merge.new(0, @width, 0)

@@ -13,7 +13,7 @@ pub data Limits {
   allowance: Positive,
 }
 
-pub data Work { steps: Int = 0, ticks: Int = 0 }
+pub data Work { steps: Int = 0, ticks: Int = 0 } where steps >= 0 and ticks >= 0
 
 // The most that any round of any table with these limits can need.
 pub fn Limits.worst_case(self) -> Work { @work_for(rows: @slots, changes: @waiting) }
