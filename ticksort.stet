@@ -8,6 +8,7 @@ pub module
 
 must not panic
 
+import cost
 import ./src/changes { ChangeList }
 import ./src/row
 import ./src/slots { Slots }
@@ -166,6 +167,12 @@ pub fn Table.tick(edit self) -> Status {
 
   claim @progress.used.ticks == old @progress.used.ticks + Int(result != :idle)
   claim @progress.announced == old @progress.announced
+
+  // The count is honest: no comparison or loop goes uncounted.
+  claim row.Row.is_before.calls.size <= @progress.used.steps - old @progress.used.steps
+  claim cost.steps() <= 2 * (@progress.used.steps - old @progress.used.steps)
+  claim never allocates
+  claim never frees
 
   if not @progress.is_running { return :idle }
 

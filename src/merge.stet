@@ -1,6 +1,7 @@
 // A pausable merge of two neighboring runs of sorted rows. Each step moves one row, after at most
 // one comparison.
 
+import cost
 import ./row { Row }
 
 // The runs are start..middle and middle..end of one buffer, and are merged into start..end of
@@ -47,6 +48,7 @@ pub inline fn Merge.advance<K: Plain + Ordered + Key, V: Plain>(
   claim result == min(allowance, (old self).steps_left())
   claim @steps_left() == (old self).steps_left() - result
   claim @start == old @start and @middle == old @middle and @end == old @end
+  claim Row.is_before.calls.size <= result and cost.steps() <= result
 
   steps = min(allowance, @steps_left())
   twin_steps = min(steps / 2, @shortest_run())
@@ -72,6 +74,7 @@ inline fn Merge.merge_both_ends<K: Plain + Ordered + Key, V: Plain>(
   proved require @end <= from.size, @end <= to.size
   proved require count <= @shortest_run(), 2 * count <= @steps_left()
   claim @front() == (old self).front() + count and @back() == (old self).back() - count
+  claim Row.is_before.calls.size <= 2 * count
 
   front = @front()
   back = @back()
@@ -80,6 +83,7 @@ inline fn Merge.merge_both_ends<K: Plain + Ordered + Key, V: Plain>(
     invariant @left <= left and @right <= right and left + right == @left + @right + taken
     invariant left_end <= @left_end and right_end <= @right_end
     invariant left_end + right_end == @left_end + @right_end - taken
+    invariant Row.is_before.calls.size <= 2 * taken
 
     is_right_first = from[right].is_before(from[left])
     to[front + taken] = from[if is_right_first { right } else { left }]
@@ -104,12 +108,14 @@ inline fn Merge.merge_front<K: Plain + Ordered + Key, V: Plain>(
 ) {
   proved require @end <= from.size, @end <= to.size, count <= @steps_left()
   claim @front() == (old self).front() + count
+  claim Row.is_before.calls.size <= count
 
   front = @front()
   var left = @left, right = @right
   for taken in 0..count {
     invariant @left <= left <= @middle and @right <= right <= @end
     invariant left + right == @left + @right + taken
+    invariant Row.is_before.calls.size <= taken
 
     is_right_first = left == @middle or (right < @end and from[right].is_before(from[left]))
     to[front + taken] = from[if is_right_first { right } else { left }]

@@ -1,6 +1,7 @@
 // A pausable bottom-up merge sort. Each pass merges runs of `width` rows into runs of twice that,
 // and takes one step for each row, whatever the keys are.
 
+import cost
 import ./merge { Merge }
 import ./row { Row }
 
@@ -109,12 +110,14 @@ pub fn MergeSort.advance(edit self, allowance: Size) -> Size {
   claim result == min(allowance, (old self).steps_left())
   claim @steps_left() == (old self).steps_left() - result
   claim @size == old @size and @capacity() == (old self).capacity()
+  claim Row.is_before.calls.size <= result and cost.steps() <= 2 * result
 
   var steps = 0, merge = @merge
   while steps < allowance and @width < @size {
     invariant 0 <= steps <= allowance and @width >= 1 and is_in_pass(merge, @width, @size)
     invariant @rows.size == old @rows.size and @merged.size == @rows.size
     invariant steps + steps_from(merge, @width, @size) == (old self).steps_left()
+    invariant Row.is_before.calls.size <= steps and cost.steps() <= 2 * steps
     decreases allowance - steps
 
     steps += merge.advance(@rows, edit @merged, allowance - steps)
