@@ -10,7 +10,7 @@ must not panic
 
 import cost
 import ./src/changes { ChangeList }
-import ./src/row
+import ./src/row { is_ordered, rows_in }
 import ./src/slots { Slots }
 import ./src/sort { MergeSort, more_rows_take_more_steps, steps_in_passes }
 import ./src/work
@@ -58,9 +58,12 @@ pub type Table<K: Plain + Ordered + Key, V: Plain> {
   claim @progress.used.steps <= @progress.announced.steps
   claim @progress.used.ticks + Int(@progress.is_running) <= @progress.announced.ticks
 
+  // Readers never see a half-sorted table.
+  claim @published_size <= @published.size and is_ordered(@published[..@published_size])
+
   // The buffers have the sizes that the limits give.
   claim @slots.rows.size == @limits.slots and @sort.capacity() == @limits.slots
-  claim @published_size <= @published.size and @published.size == @limits.slots
+  claim @published.size == @limits.slots
   claim @waiting.capacity() == @limits.waiting and @round_changes.capacity() == @limits.waiting
   claim @waiting.fits(@limits.slots) and @round_changes.fits(@limits.slots)
   claim not @waiting.is_partly_applied() and @gathered <= @limits.slots
@@ -71,6 +74,14 @@ pub type Table<K: Plain + Ordered + Key, V: Plain> {
     @sort.size == @slots.rows[..@gathered].count(slot => slot is not none)
   } else {
     @sort.size == 0
+  }
+
+  claim if @progress.is_running {
+    if @gathered < @limits.slots {
+      identical(@sort.contents(), rows_in(@slots.rows[..@gathered]))
+    } else {
+      is_permutation(@sort.contents(), rows_in(@slots.rows))
+    }
   }
 
   // What's left of a round fits in what's left of its total.
@@ -168,6 +179,13 @@ pub fn Table.tick(edit self) -> Status {
   claim @progress.used.ticks == old @progress.used.ticks + Int(result != :idle)
   claim @progress.announced == old @progress.announced
 
+  // Readers see nothing new until the round finishes, and then they see each of its rows once.
+  claim if result == :finished {
+    is_permutation(@rows(), rows_in(@slots.rows))
+  } else {
+    identical(@rows(), (old self).rows())
+  }
+
   // The count is honest: no comparison or loop goes uncounted.
   claim row.Row.is_before.calls.size <= @progress.used.steps - old @progress.used.steps
   claim cost.steps() <= 2 * (@progress.used.steps - old @progress.used.steps)
@@ -186,6 +204,8 @@ pub fn Table.tick(edit self) -> Status {
 
   if @gathered < @limits.slots {
     count = min(@limits.allowance - steps, @limits.slots - @gathered)
+    proof slots.gathering_in_parts(@slots.rows, @gathered, @gathered + count)
+    proof slots.gathered_slots_rise(@slots.rows[..@gathered + count])
     @sort.load(@slots.rows[@gathered..@gathered + count])
     @gathered += count
     steps += count

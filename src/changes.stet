@@ -41,11 +41,13 @@ pub fn ChangeList.apply_to(edit self, edit slots: Slots<K, V>, allowance: Size) 
   proved require @fits(slots.rows.size)
   claim result == min(allowance, (old self).size()) and @size() == (old self).size() - result
   claim slots.rows.size == old slots.rows.size and slots.filled <= old slots.filled + result
+  claim if result == 0 { identical(slots, old slots) }
   claim @fits(slots.rows.size) and @capacity() == (old self).capacity()
 
   count = min(allowance, @size())
   for done in 0..count {
     invariant slots.rows.size == old slots.rows.size and slots.filled <= old slots.filled + done
+    invariant if done == 0 { identical(slots, old slots) }
 
     slots.apply(@changes[@applied + done])
   }

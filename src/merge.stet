@@ -2,7 +2,8 @@
 // one comparison.
 
 import cost
-import ./row { Row }
+import ./row { Row, is_ordered }
+import ./runs { merged, merging_from_the_back }
 
 // The runs are start..middle and middle..end of one buffer, and are merged into start..end of
 // another. One cursor takes the smallest rows from the front, and one takes the largest from the
@@ -37,6 +38,36 @@ fn Merge.back(self) -> Int { @left_end + @right_end - @middle }
 
 pub fn Merge.steps_left(self) -> Int { @back() - @front() }
 
+pub spec fn Merge.answer<K: Plain + Ordered + Key, V: Plain>(
+  self,
+  from: [Row<K, V>],
+) -> [Row<K, V>] {
+  require @end <= from.size
+
+  merged(from[@start..@middle], from[@middle..@end])
+}
+
+// The runs are in order, what each cursor has written is its end of the answer, and what it hasn't
+// read makes the rest.
+pub spec fn Merge.is_on_track<K: Plain + Ordered + Key, V: Plain>(
+  self,
+  from: [Row<K, V>],
+  to: [Row<K, V>],
+) -> Bool {
+  @end <= from.size
+    and @end <= to.size
+    and is_ordered(from[@start..@middle])
+    and is_ordered(from[@middle..@end])
+    and identical(
+      @answer(from),
+      to[@start..@front()] + merged(from[@left..@middle], from[@right..@end]),
+    )
+    and identical(
+      @answer(from),
+      merged(from[@start..@left_end], from[@middle..@right_end]) + to[@back()..@end],
+    )
+}
+
 // Takes as many steps as are allowed and needed, and returns how many that was.
 pub inline fn Merge.advance<K: Plain + Ordered + Key, V: Plain>(
   edit self,
@@ -45,6 +76,9 @@ pub inline fn Merge.advance<K: Plain + Ordered + Key, V: Plain>(
   allowance: Size,
 ) -> Size {
   require @end <= from.size, @end <= to.size
+  proved require @is_on_track(from, to)
+  claim @is_on_track(from, to) and identical(to[..@start], (old to)[..@start])
+  claim if @steps_left() == 0 { identical(to[@start..@end], @answer(from)) }
   claim result == min(allowance, (old self).steps_left())
   claim @steps_left() == (old self).steps_left() - result
   claim @start == old @start and @middle == old @middle and @end == old @end
@@ -71,8 +105,9 @@ inline fn Merge.merge_both_ends<K: Plain + Ordered + Key, V: Plain>(
   edit to: [Row<K, V>],
   count: Size,
 ) {
-  proved require @end <= from.size, @end <= to.size
+  proved require @is_on_track(from, to)
   proved require count <= @shortest_run(), 2 * count <= @steps_left()
+  claim @is_on_track(from, to) and identical(to[..@start], (old to)[..@start])
   claim @front() == (old self).front() + count and @back() == (old self).back() - count
   claim Row.is_before.calls.size <= 2 * count
 
@@ -84,12 +119,22 @@ inline fn Merge.merge_both_ends<K: Plain + Ordered + Key, V: Plain>(
     invariant left_end <= @left_end and right_end <= @right_end
     invariant left_end + right_end == @left_end + @right_end - taken
     invariant Row.is_before.calls.size <= 2 * taken
+    invariant identical(to[..@start], (old to)[..@start])
+    invariant identical(
+      @answer(from),
+      to[@start..front + taken] + merged(from[left..@middle], from[right..@end]),
+    )
+    invariant identical(
+      @answer(from),
+      merged(from[@start..left_end], from[@middle..right_end]) + to[back - taken..@end],
+    )
 
     is_right_first = from[right].is_before(from[left])
     to[front + taken] = from[if is_right_first { right } else { left }]
     right += Int(is_right_first)
     left += Int(not is_right_first)
 
+    proof merging_from_the_back(from[@start..left_end], from[@middle..right_end])
     is_left_last = from[right_end - 1].is_before(from[left_end - 1])
     to[back - 1 - taken] = from[if is_left_last { left_end - 1 } else { right_end - 1 }]
     left_end -= Int(is_left_last)
@@ -106,7 +151,8 @@ inline fn Merge.merge_front<K: Plain + Ordered + Key, V: Plain>(
   edit to: [Row<K, V>],
   count: Size,
 ) {
-  proved require @end <= from.size, @end <= to.size, count <= @steps_left()
+  proved require @is_on_track(from, to), count <= @steps_left()
+  claim @is_on_track(from, to) and identical(to[..@start], (old to)[..@start])
   claim @front() == (old self).front() + count
   claim Row.is_before.calls.size <= count
 
@@ -116,6 +162,12 @@ inline fn Merge.merge_front<K: Plain + Ordered + Key, V: Plain>(
     invariant @left <= left <= @middle and @right <= right <= @end
     invariant left + right == @left + @right + taken
     invariant Row.is_before.calls.size <= taken
+    invariant identical(to[..@start], (old to)[..@start])
+    invariant identical(to[@back()..@end], (old to)[@back()..@end])
+    invariant identical(
+      @answer(from),
+      to[@start..front + taken] + merged(from[left..@middle], from[right..@end]),
+    )
 
     is_right_first = left == @middle or (right < @end and from[right].is_before(from[left]))
     to[front + taken] = from[if is_right_first { right } else { left }]

@@ -5,4 +5,22 @@
 // place in any order.
 pub data Row<K: Plain + Ordered + Key, V: Plain> { slot: Size, key: K, value: V }
 
+// The order that readers are promised: by rising key, and then by rising slot.
+pub spec fn is_ordered<K: Plain + Ordered + Key, V: Plain>(rows: [Row<K, V>]) -> Bool {
+  every j in 0..rows.size {
+    every i in 0..j {
+      rows[i].key < rows[j].key or (rows[i].key == rows[j].key and rows[i].slot < rows[j].slot)
+    }
+  }
+}
+
+// The rows of the slots that have one.
+pub spec fn rows_in<K: Plain + Ordered + Key, V: Plain>(slots: [Row<K, V>?]) -> [Row<K, V>] {
+  claim result.size == slots.count(slot => slot is not none)
+
+  if slots.size == 0 { return [] }
+  earlier = rows_in(slots[..slots.size - 1])
+  if slots[slots.size - 1] is some(row) { earlier + [row] } else { earlier }
+}
+
 pub fn Row.is_before(self, other: Row<K, V>) -> Bool { @key < other.key }

@@ -1,6 +1,7 @@
 // The table's rows by slot, in no order. Changes are made here, where no reader looks.
 
-import ./row { Row }
+import ./row { Row, rows_in }
+import ./runs { has_rising_slots }
 
 // `put` fills its row's slot, replacing any row that was there. `remove` empties a slot.
 pub type Change<K: Plain + Ordered + Key, V: Plain> = put(Row<K, V>) | remove(Size)
@@ -17,6 +18,33 @@ pub type Slots<K: Plain + Ordered + Key, V: Plain> {
   pub readonly filled: Size,
 }
   claim @filled == @rows.count(slot => slot is not none)
+  claim are_in_place(@rows)
+
+pub spec fn are_in_place<K: Plain + Ordered + Key, V: Plain>(slots: [Row<K, V>?]) -> Bool {
+  every at in 0..slots.size {
+    if slots[at] is some(row) { row.slot == at }
+  }
+}
+
+pub proof fn gathered_slots_rise<K: Plain + Ordered + Key, V: Plain>(slots: [Row<K, V>?]) {
+  require are_in_place(slots)
+  decreases slots.size
+  claim has_rising_slots(rows_in(slots)) and every row in rows_in(slots) { row.slot < slots.size }
+
+  if slots.size > 0 { gathered_slots_rise(slots[..slots.size - 1]) }
+}
+
+pub proof fn gathering_in_parts<K: Plain + Ordered + Key, V: Plain>(
+  slots: [Row<K, V>?],
+  middle: Int,
+  end: Int,
+) {
+  require 0 <= middle <= end <= slots.size
+  decreases end
+  claim identical(rows_in(slots[..end]), rows_in(slots[..middle]) + rows_in(slots[middle..end]))
+
+  if middle < end { gathering_in_parts(slots, middle, end - 1) }
+}
 
 pub fn Slots.new(count: Size) -> Slots<K, V> { Slots { rows: List.filled(count, none), filled: 0 } }
 

@@ -3,7 +3,8 @@
 
 import cost
 import ./merge { Merge }
-import ./row { Row }
+import ./row { Row, is_ordered, rows_in }
+import ./runs { after_pass, has_rising_slots, is_in_runs }
 
 pub type MergeSort<K: Plain + Ordered + Key, V: Plain> {
   // The first `size` rows are the input of the pass that's under way, and `merged` gets its output.
@@ -15,6 +16,25 @@ pub type MergeSort<K: Plain + Ordered + Key, V: Plain> {
 }
   claim @size <= @rows.size and @merged.size == @rows.size and @width >= 1
   claim is_in_pass(@merge, @width, @size)
+  claim is_pass_on_track(@rows, @merged, @size, @width, @merge)
+
+pub spec fn MergeSort.contents(self) -> [Row<K, V>] { @rows[..@size] }
+
+// The input is in runs, and the output so far is the start of what a whole pass would give.
+spec fn is_pass_on_track<K: Plain + Ordered + Key, V: Plain>(
+  from: [Row<K, V>],
+  to: [Row<K, V>],
+  size: Int,
+  width: Int,
+  merge: Merge,
+) -> Bool {
+  if size < 0 or size > from.size or not is_in_runs(from[..size], width) { return false }
+  if width >= size { return true }
+  if merge.start > size or not merge.is_on_track(from, to) { return false }
+  rest = from[merge.start..size]
+  is_in_runs(rest, width)
+    and identical(after_pass(from[..size], width), to[..merge.start] + after_pass(rest, width))
+}
 
 pub spec fn MergeSort.capacity(self) -> Int { @rows.size }
 
@@ -81,12 +101,15 @@ pub fn MergeSort.new(capacity: Size, blank: Row<K, V>) -> MergeSort<K, V> {
 // Adds the rows of the slots that have one, and starts the sort from its first pass.
 pub fn MergeSort.load(edit self, slots: [Row<K, V>?]) {
   require slots.size <= @rows.size - @size
+  proved require has_rising_slots(@contents() + rows_in(slots))
+  claim identical(@contents(), (old self).contents() + rows_in(slots))
   claim @size == old @size + slots.count(slot => slot is not none)
   claim @steps_left() == steps_in_passes(1, @size) and @capacity() == (old self).capacity()
 
   var size = @size
   for at, slot in slots {
     invariant size == @size + slots[..at].count(each => each is not none) and size <= @size + at
+    invariant identical(@rows[..size], (old self).contents() + rows_in(slots[..at]))
 
     if slot is some(row) {
       @rows[size] = row
@@ -94,6 +117,8 @@ pub fn MergeSort.load(edit self, slots: [Row<K, V>?]) {
     }
   }
 
+  proof runs.single_rows_are_runs(@rows[..size])
+  proof runs.first_two_runs(@rows[..size], 1)
   @size = size
   @width = 1
   @merge = Merge.new(0, 1, size)
@@ -101,12 +126,15 @@ pub fn MergeSort.load(edit self, slots: [Row<K, V>?]) {
 
 pub fn MergeSort.is_done(self) -> Bool {
   claim result == (@steps_left() == 0)
+  claim if result { is_ordered(@contents()) }
 
   @width >= @size
 }
 
 // Takes as many steps as are allowed and needed, and returns how many that was.
 pub fn MergeSort.advance(edit self, allowance: Size) -> Size {
+  claim is_permutation(@contents(), (old self).contents())
+  claim if allowance == 0 { identical(@contents(), (old self).contents()) }
   claim result == min(allowance, (old self).steps_left())
   claim @steps_left() == (old self).steps_left() - result
   claim @size == old @size and @capacity() == (old self).capacity()
@@ -118,16 +146,28 @@ pub fn MergeSort.advance(edit self, allowance: Size) -> Size {
     invariant @rows.size == old @rows.size and @merged.size == @rows.size
     invariant steps + steps_from(merge, @width, @size) == (old self).steps_left()
     invariant Row.is_before.calls.size <= steps and cost.steps() <= 2 * steps
+    invariant is_pass_on_track(@rows, @merged, @size, @width, merge)
+    invariant is_permutation(@rows[..@size], (old self).contents())
+    invariant if allowance == 0 { identical(@rows, old @rows) }
     decreases allowance - steps
 
     steps += merge.advance(@rows, edit @merged, allowance - steps)
     if merge.steps_left() > 0 { break }
 
+    prove identical(
+      after_pass(@rows[..@size], @width),
+      @merged[..merge.end] + after_pass(@rows[merge.end..@size], @width),
+    )
     if merge.end < @size {
+      proof runs.first_two_runs(@rows[merge.start..@size], @width)
+      proof runs.first_two_runs(@rows[merge.end..@size], @width)
       merge = Merge.new(merge.end, @width, @size)
     } else {
+      proof runs.a_pass_keeps_rows(@rows[..@size], @width)
+      proof runs.a_pass_doubles_runs(@rows[..@size], @width)
       swap(edit @rows, edit @merged)
       @width = min(2 * @width, @size)
+      proof runs.first_two_runs(@rows[..@size], @width)
       merge = Merge.new(0, @width, @size)
     }
   }
@@ -141,6 +181,7 @@ pub fn MergeSort.advance(edit self, allowance: Size) -> Size {
 pub fn MergeSort.unload(edit self, edit buffer: List<Row<K, V>>) -> Size {
   require @is_done(), buffer.size == @rows.size
   claim result == old @size and @size == 0
+  claim identical(buffer[..result], (old self).contents())
   claim buffer.size == @capacity() and @capacity() == (old self).capacity()
 
   swap(edit @rows, edit buffer)

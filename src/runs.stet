@@ -1,0 +1,166 @@
+// What merging means, stated without cursors or pauses. Only proofs use this module.
+
+import ./row { Row, is_ordered }
+
+// The textbook merge, which takes from the left run on a tie.
+pub spec fn merged<K: Plain + Ordered + Key, V: Plain>(
+  left: [Row<K, V>],
+  right: [Row<K, V>],
+) -> [Row<K, V>] {
+  decreases left.size + right.size
+  claim result.size == left.size + right.size
+
+  if left.size == 0 { return right }
+  if right.size == 0 { return left }
+  if right[0].key < left[0].key {
+    [right[0]] + merged(left, right[1..])
+  } else {
+    [left[0]] + merged(left[1..], right)
+  }
+}
+
+pub spec fn has_lower_slots<K: Plain + Ordered + Key, V: Plain>(
+  left: [Row<K, V>],
+  right: [Row<K, V>],
+) -> Bool {
+  every a in left {
+    every b in right { a.slot < b.slot }
+  }
+}
+
+pub proof fn merging_keeps_rows<K: Plain + Ordered + Key, V: Plain>(
+  left: [Row<K, V>],
+  right: [Row<K, V>],
+) {
+  decreases left.size + right.size
+  claim is_permutation(merged(left, right), left + right)
+
+  if left.size > 0 and right.size > 0 {
+    merging_keeps_rows(left, right[1..])
+    merging_keeps_rows(left[1..], right)
+  }
+}
+
+pub proof fn merging_keeps_order<K: Plain + Ordered + Key, V: Plain>(
+  left: [Row<K, V>],
+  right: [Row<K, V>],
+) {
+  require is_ordered(left), is_ordered(right), has_lower_slots(left, right)
+  decreases left.size + right.size
+  claim is_ordered(merged(left, right))
+
+  if left.size > 0 and right.size > 0 {
+    if right[0].key < left[0].key {
+      merging_keeps_order(left, right[1..])
+      merging_keeps_rows(left, right[1..])
+    } else {
+      merging_keeps_order(left[1..], right)
+      merging_keeps_rows(left[1..], right)
+    }
+  }
+}
+
+// Ordered runs can be merged from the back too, with the same result.
+pub proof fn merging_from_the_back<K: Plain + Ordered + Key, V: Plain>(
+  left: [Row<K, V>],
+  right: [Row<K, V>],
+) {
+  require is_ordered(left), is_ordered(right), left.size > 0, right.size > 0
+  decreases left.size + right.size
+  claim identical(
+    merged(left, right),
+    if right[right.size - 1].key < left[left.size - 1].key {
+      merged(left[..left.size - 1], right) + [left[left.size - 1]]
+    } else {
+      merged(left, right[..right.size - 1]) + [right[right.size - 1]]
+    },
+  )
+
+  if right[0].key < left[0].key {
+    if right.size > 1 { merging_from_the_back(left, right[1..]) }
+  } else {
+    if left.size > 1 { merging_from_the_back(left[1..], right) }
+  }
+}
+
+// The rows are cut into runs of this width, each of them in order and from lower slots than the
+// rest.
+pub spec fn is_in_runs<K: Plain + Ordered + Key, V: Plain>(rows: [Row<K, V>], width: Int) -> Bool {
+  decreases rows.size
+
+  if width < 1 or rows.size <= width { return is_ordered(rows) }
+  is_ordered(rows[..width])
+    and has_lower_slots(rows[..width], rows[width..])
+    and is_in_runs(rows[width..], width)
+}
+
+// The output of one pass, which merges each pair of runs.
+pub spec fn after_pass<K: Plain + Ordered + Key, V: Plain>(
+  rows: [Row<K, V>],
+  width: Int,
+) -> [Row<K, V>] {
+  decreases rows.size
+  claim result.size == rows.size
+
+  if width < 1 or rows.size == 0 { return rows }
+  middle = min(width, rows.size)
+  end = min(2 * width, rows.size)
+  merged(rows[..middle], rows[middle..end]) + after_pass(rows[end..], width)
+}
+
+pub proof fn first_two_runs<K: Plain + Ordered + Key, V: Plain>(rows: [Row<K, V>], width: Int) {
+  require width >= 1, is_in_runs(rows, width)
+
+  spec middle = min(width, rows.size)
+  spec end = min(2 * width, rows.size)
+  claim is_ordered(rows[..middle]) and is_ordered(rows[middle..end])
+  claim has_lower_slots(rows[..middle], rows[middle..end])
+    and has_lower_slots(rows[..end], rows[end..])
+  claim is_in_runs(rows[end..], width)
+}
+
+pub proof fn a_pass_keeps_rows<K: Plain + Ordered + Key, V: Plain>(rows: [Row<K, V>], width: Int) {
+  decreases rows.size
+  claim is_permutation(after_pass(rows, width), rows)
+
+  if width >= 1 and rows.size > 0 {
+    middle = min(width, rows.size)
+    end = min(2 * width, rows.size)
+    merging_keeps_rows(rows[..middle], rows[middle..end])
+    a_pass_keeps_rows(rows[end..], width)
+  }
+}
+
+pub proof fn a_pass_doubles_runs<K: Plain + Ordered + Key, V: Plain>(
+  rows: [Row<K, V>],
+  width: Int,
+) {
+  require width >= 1, is_in_runs(rows, width)
+  decreases rows.size
+  claim is_in_runs(after_pass(rows, width), 2 * width)
+
+  if rows.size > 0 {
+    middle = min(width, rows.size)
+    end = min(2 * width, rows.size)
+    first_two_runs(rows, width)
+    merging_keeps_order(rows[..middle], rows[middle..end])
+    merging_keeps_rows(rows[..middle], rows[middle..end])
+    a_pass_keeps_rows(rows[end..], width)
+    a_pass_doubles_runs(rows[end..], width)
+    prove has_lower_slots(merged(rows[..middle], rows[middle..end]), after_pass(rows[end..], width))
+  }
+}
+
+pub spec fn has_rising_slots<K: Plain + Ordered + Key, V: Plain>(rows: [Row<K, V>]) -> Bool {
+  every j in 0..rows.size {
+    every i in 0..j { rows[i].slot < rows[j].slot }
+  }
+}
+
+pub proof fn single_rows_are_runs<K: Plain + Ordered + Key, V: Plain>(rows: [Row<K, V>]) {
+  require has_rising_slots(rows)
+  decreases rows.size
+  claim is_in_runs(rows, 1)
+
+  if rows.size > 1 { single_rows_are_runs(rows[1..]) }
+}
