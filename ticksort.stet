@@ -9,7 +9,7 @@ pub module
 must not panic
 
 import cost
-import ./src/changes { ChangeList }
+import ./src/changes { ChangeList, after_changes }
 import ./src/row { is_ordered, rows_in }
 import ./src/slots { Slots }
 import ./src/sort { MergeSort, more_rows_take_more_steps, steps_in_passes }
@@ -54,12 +54,20 @@ pub type Table<K: Plain + Ordered + Key, V: Plain> {
   published: List<Row<K, V>>,
   published_size: Size,
 }
+  claim every pub method { @limits == old @limits }
+
   // No round goes past what it announced, and one that has used all its ticks has finished.
   claim @progress.used.steps <= @progress.announced.steps
   claim @progress.used.ticks + Int(@progress.is_running) <= @progress.announced.ticks
 
   // Readers never see a half-sorted table.
   claim @published_size <= @published.size and is_ordered(@published[..@published_size])
+
+  // If no round is running or due, readers see every change that was ever accepted.
+  claim @has_new_changes or @waiting.size() == 0
+  claim if not @has_new_changes and not @progress.is_running {
+    is_permutation(@published[..@published_size], rows_in(@slots.rows))
+  }
 
   // The buffers have the sizes that the limits give.
   claim @slots.rows.size == @limits.slots and @sort.capacity() == @limits.slots
@@ -91,6 +99,14 @@ pub type Table<K: Plain + Ordered + Key, V: Plain> {
       and 0 < @most_steps_left() <= @progress.announced.steps - @progress.used.steps
   }
 
+// What each slot holds once the running round's changes are made. This is what that round sorts.
+pub spec fn Table.snapshot(self) -> [Row<K, V>?] {
+  after_changes(@slots.rows, @round_changes.pending())
+}
+
+// What each slot holds once every accepted change is made.
+pub spec fn Table.latest(self) -> [Row<K, V>?] { after_changes(@snapshot(), @waiting.pending()) }
+
 spec fn Table.most_steps_left(self) -> Int {
   if @gathered == @limits.slots { return @sort.steps_left() }
   rows = min(@slots.filled + @round_changes.size(), @limits.slots)
@@ -100,6 +116,9 @@ spec fn Table.most_steps_left(self) -> Int {
 // Makes an empty table, with all the memory that it will ever use. `blank` is any row. It only
 // fills the unused memory, and is never shown to a reader.
 pub fn Table.new(limits: Limits, blank: Row<K, V>) -> Table<K, V> {
+  claim result.limits == limits and result.rows().is_empty() and not result.progress.is_running
+  claim every slot in result.latest() { slot is none }
+
   Table {
     limits,
     progress: Progress {},
@@ -123,11 +142,25 @@ pub fn Table.waiting_count(self) -> Size { @waiting.size() }
 // Accepts a change, which readers will see when the next round to start has finished. Between
 // rounds, a change only waits if others are waiting, so a new table can be filled at once.
 pub fn Table.submit(edit self, change: Change<K, V>) fails Refusal {
+  // A change is refused only for these reasons, and then nothing happens.
+  spec must_wait = old @progress.is_running or (old self).waiting_count() > 0
+  spec has_no_room = must_wait and (old self).waiting_count() == old @limits.waiting
+  claim (fails :no_such_slot) == (change.slot() >= @limits.slots)
+  claim (fails :waiting_list_is_full) == (change.slot() < @limits.slots and has_no_room)
+  claim never fails :round_is_running
+  claim if fails { identical(self, old self) }
+
+  // One that's accepted comes after all the others, and leaves readers and a running round alone.
+  claim if succeeds { identical(@latest(), change.made_to((old self).latest())) }
+  claim if @progress.is_running { identical(@snapshot(), (old self).snapshot()) }
+  claim identical(@rows(), (old self).rows()) and @progress == old @progress
+
   if change.slot() >= @limits.slots { fail :no_such_slot }
 
   // A change mustn't reach the slots while a round reads them, or overtake one that's waiting.
   if @progress.is_running or @waiting.size() > 0 {
     if @waiting.is_full() { fail :waiting_list_is_full }
+    proof changes.newest_change_is_last(@snapshot(), @waiting.pending(), change)
     @waiting.push(change)
   } else {
     @slots.apply(change)
@@ -158,6 +191,13 @@ pub fn Table.start(edit self) -> Work fails Refusal {
       and @progress == Progress { is_running: true, announced: result }
   }
 
+  // The round takes every change that has been accepted.
+  claim if succeeds {
+    identical(@snapshot(), (old self).latest()) and @waiting_count() == 0
+  }
+
+  claim identical(@latest(), (old self).latest()) and identical(@rows(), (old self).rows())
+
   if @progress.is_running { fail :round_is_running }
   @progress = Progress { is_running: true, announced: @next_round() }
   swap(edit @waiting, edit @round_changes)
@@ -181,10 +221,12 @@ pub fn Table.tick(edit self) -> Status {
 
   // Readers see nothing new until the round finishes, and then they see each of its rows once.
   claim if result == :finished {
-    is_permutation(@rows(), rows_in(@slots.rows))
+    is_permutation(@rows(), rows_in(@snapshot()))
   } else {
     identical(@rows(), (old self).rows())
   }
+
+  claim identical(@snapshot(), (old self).snapshot()) and identical(@latest(), (old self).latest())
 
   // The count is honest: no comparison or loop goes uncounted.
   claim row.Row.is_before.calls.size <= @progress.used.steps - old @progress.used.steps

@@ -1,5 +1,6 @@
 // A bounded list of changes that is filled, and then applied from its oldest change to its newest.
 
+import ./row { Row }
 import ./slots { Change, Slots }
 
 // The changes that haven't been applied are those in applied..end.
@@ -20,6 +21,33 @@ pub spec fn ChangeList.fits(self, slot_count: Int) -> Bool {
   every at in @applied..@end { @changes[at].slot() < slot_count }
 }
 
+// What the slots hold after these changes have been made in order.
+pub spec fn after_changes<K: Plain + Ordered + Key, V: Plain>(
+  slots: [Row<K, V>?],
+  changes: [Change<K, V>],
+) -> [Row<K, V>?] {
+  decreases changes.size
+  claim result.size == slots.size
+
+  if changes.size == 0 { slots } else { after_changes(changes[0].made_to(slots), changes[1..]) }
+}
+
+pub proof fn newest_change_is_last<K: Plain + Ordered + Key, V: Plain>(
+  slots: [Row<K, V>?],
+  changes: [Change<K, V>],
+  newest: Change<K, V>,
+) {
+  decreases changes.size
+  claim identical(
+    after_changes(slots, changes + [newest]),
+    newest.made_to(after_changes(slots, changes)),
+  )
+
+  if changes.size > 0 {
+    newest_change_is_last(changes[0].made_to(slots), changes[1..], newest)
+  }
+}
+
 pub fn ChangeList.new(capacity: Size) -> ChangeList<K, V> {
   ChangeList { changes: List.filled(capacity, :remove(0)), applied: 0, end: 0 }
 }
@@ -30,6 +58,7 @@ pub fn ChangeList.is_full(self) -> Bool { @end == @changes.size }
 
 pub fn ChangeList.push(edit self, change: Change<K, V>) {
   require not @is_full()
+  claim identical(@pending(), (old self).pending() + [change])
 
   @changes[@end] = change
   @end += 1
@@ -41,12 +70,20 @@ pub fn ChangeList.apply_to(edit self, edit slots: Slots<K, V>, allowance: Size) 
   proved require @fits(slots.rows.size)
   claim result == min(allowance, (old self).size()) and @size() == (old self).size() - result
   claim slots.rows.size == old slots.rows.size and slots.filled <= old slots.filled + result
+  claim identical(
+    after_changes(slots.rows, @pending()),
+    after_changes(old slots.rows, (old self).pending()),
+  )
   claim if result == 0 { identical(slots, old slots) }
   claim @fits(slots.rows.size) and @capacity() == (old self).capacity()
 
   count = min(allowance, @size())
   for done in 0..count {
     invariant slots.rows.size == old slots.rows.size and slots.filled <= old slots.filled + done
+    invariant identical(
+      after_changes(slots.rows, @changes[@applied + done..@end]),
+      after_changes(old slots.rows, @pending()),
+    )
     invariant if done == 0 { identical(slots, old slots) }
 
     slots.apply(@changes[@applied + done])

@@ -13,6 +13,16 @@ pub fn Change.slot(self) -> Size {
   }
 }
 
+// What the slots hold after a change.
+pub spec fn Change.made_to(self, slots: [Row<K, V>?]) -> [Row<K, V>?] {
+  claim result.size == slots.size
+
+  match self {
+    :put(row) => if row.slot < slots.size { slots.with_item_at(row.slot, some(row)) } else { slots }
+    :remove(slot) => if slot < slots.size { slots.with_item_at(slot, none) } else { slots }
+  }
+}
+
 pub type Slots<K: Plain + Ordered + Key, V: Plain> {
   pub readonly rows: List<Row<K, V>?>,
   pub readonly filled: Size,
@@ -51,7 +61,7 @@ pub fn Slots.new(count: Size) -> Slots<K, V> { Slots { rows: List.filled(count, 
 // This is one step, since it moves one row.
 pub fn Slots.apply(edit self, change: Change<K, V>) {
   require change.slot() < @rows.size
-  claim @rows.size == old @rows.size and @filled <= old @filled + 1
+  claim identical(@rows, change.made_to(old @rows)) and @filled <= old @filled + 1
 
   match change {
     :put(row) => {

@@ -1,0 +1,36 @@
+// Laws about several calls. This file is only here for its proofs, and can't be imported.
+
+import ./src/row { is_ordered, rows_in }
+import ./ticksort { Change, Table }
+
+// A key of several parts, so that the proofs are checked for more than a plain Int.
+type Priority = (u8, Int)
+
+// Starts a round, and ticks as many times as it announced. One of `arrivals` comes before each
+// tick. Whatever they are, readers then see the table as it was at the start, in order.
+pub fn announced_ticks_are_enough(
+  edit table: Table<Priority, u32>,
+  arrivals: [Change<Priority, u32>],
+) {
+  require not table.progress.is_running
+  claim not table.progress.is_running
+  claim is_ordered(table.rows()) and is_permutation(table.rows(), rows_in((old table).latest()))
+  claim never allocates
+  claim never frees
+
+  announced = table.start()
+  for ticks in 0..announced.ticks {
+    invariant table.progress.announced == announced
+    invariant if table.progress.is_running {
+      table.progress.used.ticks == ticks and identical(table.snapshot(), (old table).latest())
+    } else {
+      is_permutation(table.rows(), rows_in((old table).latest()))
+    }
+
+    if arrivals.get(ticks) is some(change) {
+      table.submit(change) catch _ {}
+    }
+
+    _ = table.tick()
+  }
+}
