@@ -154,6 +154,8 @@ pub fn Table.submit(edit self, change: Change<K, V>) fails Refusal {
   claim if succeeds { identical(@latest(), change.made_to((old self).latest())) }
   claim if @progress.is_running { identical(@snapshot(), (old self).snapshot()) }
   claim identical(@rows(), (old self).rows()) and @progress == old @progress
+  claim cost.steps() == 0
+  claim never allocates
 
   if change.slot() >= @limits.slots { fail :no_such_slot }
 
@@ -170,7 +172,11 @@ pub fn Table.submit(edit self, change: Change<K, V>) fails Refusal {
 }
 
 // Whether no round is running, and there are changes that readers haven't seen.
-pub fn Table.is_round_due(self) -> Bool { @has_new_changes and not @progress.is_running }
+pub fn Table.is_round_due(self) -> Bool {
+  claim if not result and not @progress.is_running { is_permutation(@rows(), rows_in(@latest())) }
+
+  @has_new_changes and not @progress.is_running
+}
 
 // The most that the next round can need, if no more changes come before it starts.
 pub fn Table.next_round(self) -> Work {
@@ -197,6 +203,8 @@ pub fn Table.start(edit self) -> Work fails Refusal {
   }
 
   claim identical(@latest(), (old self).latest()) and identical(@rows(), (old self).rows())
+  claim cost.steps() == 0
+  claim never allocates
 
   if @progress.is_running { fail :round_is_running }
   @progress = Progress { is_running: true, announced: @next_round() }
