@@ -20,7 +20,6 @@ pub fn announced_ticks_are_enough(
 
   announced = table.start()
   for ticks in 0..announced.ticks {
-    invariant table.progress.announced == announced
     invariant if table.progress.is_running {
       table.progress.used.ticks == ticks and identical(table.snapshot(), (old table).latest())
     } else {

@@ -79,7 +79,6 @@ pub fn ChangeList.apply_to(edit self, edit slots: Slots<K, V>, allowance: Size) 
 
   count = min(allowance, @size())
   for done in 0..count {
-    invariant slots.rows.size == old slots.rows.size and slots.filled <= old slots.filled + done
     invariant identical(
       after_changes(slots.rows, @changes[@applied + done..@end]),
       after_changes(old slots.rows, @pending()),

@@ -116,10 +116,7 @@ inline fn Merge.merge_both_ends<K: Plain + Ordered + Key, V: Plain>(
   var left = @left, right = @right, left_end = @left_end, right_end = @right_end
   for taken in 0..count {
     invariant @left <= left and @right <= right and left + right == @left + @right + taken
-    invariant left_end <= @left_end and right_end <= @right_end
     invariant left_end + right_end == @left_end + @right_end - taken
-    invariant Row.is_before.calls.size <= 2 * taken
-    invariant identical(to[..@start], (old to)[..@start])
     invariant identical(
       @answer(from),
       to[@start..front + taken] + merged(from[left..@middle], from[right..@end]),
@@ -159,11 +156,10 @@ inline fn Merge.merge_front<K: Plain + Ordered + Key, V: Plain>(
   front = @front()
   var left = @left, right = @right
   for taken in 0..count {
-    invariant @left <= left <= @middle and @right <= right <= @end
     invariant left + right == @left + @right + taken
     invariant Row.is_before.calls.size <= taken
-    invariant identical(to[..@start], (old to)[..@start])
-    invariant identical(to[@back()..@end], (old to)[@back()..@end])
+
+    // What's been written, followed by the merge of what hasn't been read, is the answer.
     invariant identical(
       @answer(from),
       to[@start..front + taken] + merged(from[left..@middle], from[right..@end]),

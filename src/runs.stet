@@ -52,10 +52,8 @@ pub proof fn merging_keeps_order<K: Plain + Ordered + Key, V: Plain>(
   if left.size > 0 and right.size > 0 {
     if right[0].key < left[0].key {
       merging_keeps_order(left, right[1..])
-      merging_keeps_rows(left, right[1..])
     } else {
       merging_keeps_order(left[1..], right)
-      merging_keeps_rows(left[1..], right)
     }
   }
 }
@@ -142,7 +140,6 @@ pub proof fn a_pass_doubles_runs<K: Plain + Ordered + Key, V: Plain>(
   if rows.size > 0 {
     middle = min(width, rows.size)
     end = min(2 * width, rows.size)
-    first_two_runs(rows, width)
     merging_keeps_order(rows[..middle], rows[middle..end])
     merging_keeps_rows(rows[..middle], rows[middle..end])
     a_pass_keeps_rows(rows[end..], width)
