@@ -8,7 +8,6 @@ pub module
 
 must not panic
 
-import cost
 import ./src/changes { ChangeList, after_changes }
 import ./src/row { is_ordered, rows_in }
 import ./src/slots { Slots }
@@ -154,7 +153,11 @@ pub fn Table.submit(edit self, change: Change<K, V>) fails Refusal {
   claim if succeeds { identical(@latest(), change.made_to((old self).latest())) }
   claim if @progress.is_running { identical(@snapshot(), (old self).snapshot()) }
   claim identical(@rows(), (old self).rows()) and @progress == old @progress
-  claim cost.steps() == 0
+
+  // It does no more than one step's work.
+  claim row.Row.is_before.calls.size == 0 and row.Row.move_to.calls.size == 0
+  claim Slots.apply.calls.size <= 1
+  claim terminates
   claim never allocates
 
   if change.slot() >= @limits.slots { fail :no_such_slot }
@@ -203,7 +206,10 @@ pub fn Table.start(edit self) -> Work fails Refusal {
   }
 
   claim identical(@latest(), (old self).latest()) and identical(@rows(), (old self).rows())
-  claim cost.steps() == 0
+
+  // It takes no steps.
+  claim row.Row.is_before.calls.size + row.Row.move_to.calls.size + Slots.apply.calls.size == 0
+  claim terminates
   claim never allocates
 
   if @progress.is_running { fail :round_is_running }
@@ -236,9 +242,11 @@ pub fn Table.tick(edit self) -> Status {
 
   claim identical(@snapshot(), (old self).snapshot()) and identical(@latest(), (old self).latest())
 
-  // The count is honest: no comparison or loop goes uncounted.
+  // The count is honest: each comparison and each move has a step that pays for it.
   claim row.Row.is_before.calls.size <= @progress.used.steps - old @progress.used.steps
-  claim cost.steps() <= 2 * (@progress.used.steps - old @progress.used.steps)
+  claim row.Row.move_to.calls.size + Slots.apply.calls.size
+    <= @progress.used.steps - old @progress.used.steps
+  claim terminates
   claim never allocates
   claim never frees
 

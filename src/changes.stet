@@ -74,6 +74,7 @@ pub fn ChangeList.apply_to(edit self, edit slots: Slots<K, V>, allowance: Size) 
     after_changes(slots.rows, @pending()),
     after_changes(old slots.rows, (old self).pending()),
   )
+  claim Slots.apply.calls.size == result
   claim if result == 0 { identical(slots, old slots) }
   claim @fits(slots.rows.size) and @capacity() == (old self).capacity()
 

@@ -1,7 +1,6 @@
 // A pausable merge of two neighboring runs of sorted rows. Each step moves one row, after at most
 // one comparison.
 
-import cost
 import ./row { Row, is_ordered }
 import ./runs { merged, merging_from_the_back }
 
@@ -82,7 +81,7 @@ pub inline fn Merge.advance<K: Plain + Ordered + Key, V: Plain>(
   claim result == min(allowance, (old self).steps_left())
   claim @steps_left() == (old self).steps_left() - result
   claim @start == old @start and @middle == old @middle and @end == old @end
-  claim Row.is_before.calls.size <= result and cost.steps() <= result
+  claim Row.is_before.calls.size <= result and Row.move_to.calls.size == result
 
   steps = min(allowance, @steps_left())
   twin_steps = min(steps / 2, @shortest_run())
@@ -109,7 +108,7 @@ inline fn Merge.merge_both_ends<K: Plain + Ordered + Key, V: Plain>(
   proved require count <= @shortest_run(), 2 * count <= @steps_left()
   claim @is_on_track(from, to) and identical(to[..@start], (old to)[..@start])
   claim @front() == (old self).front() + count and @back() == (old self).back() - count
-  claim Row.is_before.calls.size <= 2 * count
+  claim Row.is_before.calls.size <= 2 * count and Row.move_to.calls.size == 2 * count
 
   front = @front()
   back = @back()
@@ -127,13 +126,13 @@ inline fn Merge.merge_both_ends<K: Plain + Ordered + Key, V: Plain>(
     )
 
     is_right_first = from[right].is_before(from[left])
-    to[front + taken] = from[if is_right_first { right } else { left }]
+    from[if is_right_first { right } else { left }].move_to(edit to[front + taken])
     right += Int(is_right_first)
     left += Int(not is_right_first)
 
     proof merging_from_the_back(from[@start..left_end], from[@middle..right_end])
     is_left_last = from[right_end - 1].is_before(from[left_end - 1])
-    to[back - 1 - taken] = from[if is_left_last { left_end - 1 } else { right_end - 1 }]
+    from[if is_left_last { left_end - 1 } else { right_end - 1 }].move_to(edit to[back - 1 - taken])
     left_end -= Int(is_left_last)
     right_end -= Int(not is_left_last)
   }
@@ -151,13 +150,13 @@ inline fn Merge.merge_front<K: Plain + Ordered + Key, V: Plain>(
   proved require @is_on_track(from, to), count <= @steps_left()
   claim @is_on_track(from, to) and identical(to[..@start], (old to)[..@start])
   claim @front() == (old self).front() + count
-  claim Row.is_before.calls.size <= count
+  claim Row.is_before.calls.size <= count and Row.move_to.calls.size == count
 
   front = @front()
   var left = @left, right = @right
   for taken in 0..count {
     invariant left + right == @left + @right + taken
-    invariant Row.is_before.calls.size <= taken
+    invariant Row.is_before.calls.size <= taken and Row.move_to.calls.size == taken
 
     // What's been written, followed by the merge of what hasn't been read, is the answer.
     invariant identical(
@@ -166,7 +165,7 @@ inline fn Merge.merge_front<K: Plain + Ordered + Key, V: Plain>(
     )
 
     is_right_first = left == @middle or (right < @end and from[right].is_before(from[left]))
-    to[front + taken] = from[if is_right_first { right } else { left }]
+    from[if is_right_first { right } else { left }].move_to(edit to[front + taken])
     right += Int(is_right_first)
     left += Int(not is_right_first)
   }

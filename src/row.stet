@@ -1,4 +1,4 @@
-// What a table holds, and the only place where two rows are compared.
+// What a table holds, and the two kinds of work that the sort does on it.
 
 // A key and a value have a fixed size and own no memory, and comparing keys runs none of the user's
 // code. So a comparison or a move takes a bounded time. `Key` rules out floats, since a NaN has no
@@ -23,4 +23,7 @@ pub spec fn rows_in<K: Plain + Ordered + Key, V: Plain>(slots: [Row<K, V>?]) -> 
   if slots[slots.size - 1] is some(row) { earlier + [row] } else { earlier }
 }
 
+// The sort compares and moves rows only through these, so that claims can count the calls.
 pub fn Row.is_before(self, other: Row<K, V>) -> Bool { @key < other.key }
+
+pub fn Row.move_to(self, edit place: Row<K, V>) { place = self }

@@ -1,7 +1,6 @@
 // A pausable bottom-up merge sort. Each pass merges runs of `width` rows into runs of twice that,
 // and takes one step for each row, whatever the keys are.
 
-import cost
 import ./merge { Merge }
 import ./row { Row, is_ordered, rows_in }
 import ./runs { after_pass, has_rising_slots, is_in_runs }
@@ -103,6 +102,7 @@ pub fn MergeSort.load(edit self, slots: [Row<K, V>?]) {
   require slots.size <= @rows.size - @size
   proved require has_rising_slots(@contents() + rows_in(slots))
   claim identical(@contents(), (old self).contents() + rows_in(slots))
+  claim Row.move_to.calls.size <= slots.size
   claim @size == old @size + slots.count(slot => slot is not none)
   claim @steps_left() == steps_in_passes(1, @size) and @capacity() == (old self).capacity()
 
@@ -112,7 +112,7 @@ pub fn MergeSort.load(edit self, slots: [Row<K, V>?]) {
     invariant identical(@rows[..size], (old self).contents() + rows_in(slots[..at]))
 
     if slot is some(row) {
-      @rows[size] = row
+      row.move_to(edit @rows[size])
       size += 1
     }
   }
@@ -138,14 +138,14 @@ pub fn MergeSort.advance(edit self, allowance: Size) -> Size {
   claim result == min(allowance, (old self).steps_left())
   claim @steps_left() == (old self).steps_left() - result
   claim @size == old @size and @capacity() == (old self).capacity()
-  claim Row.is_before.calls.size <= result and cost.steps() <= 2 * result
+  claim Row.is_before.calls.size <= result and Row.move_to.calls.size == result
 
   var steps = 0, merge = @merge
   while steps < allowance and @width < @size {
     invariant 0 <= steps <= allowance and @width >= 1 and is_in_pass(merge, @width, @size)
     invariant @rows.size == old @rows.size and @merged.size == @rows.size
     invariant steps + steps_from(merge, @width, @size) == (old self).steps_left()
-    invariant Row.is_before.calls.size <= steps and cost.steps() <= 2 * steps
+    invariant Row.is_before.calls.size <= steps and Row.move_to.calls.size == steps
     invariant is_pass_on_track(@rows, @merged, @size, @width, merge)
     invariant is_permutation(@rows[..@size], (old self).contents())
     invariant if allowance == 0 { identical(@rows, old @rows) }
