@@ -11,3 +11,12 @@
 4. A finished order is sorted, and has each row that the table had when the round started, once.
 5. A change is either refused to my face, leaving everything as it was, or takes effect in the next round that starts.
 6. Once the table is made, nothing allocates, recurses or panics.
+
+## Other rules
+- A put replaces the row in its slot. Removing from an empty slot is accepted and does nothing.
+- Every waiting change takes a place in the list, even if a later one is for the same slot.
+- A round starts only when the caller says so, and can't be canceled. One may be started with no new changes.
+- Every tick of a round but the last takes its whole allowance.
+- Readers see no rows until the first round has finished.
+- Between rounds, `progress` keeps the last round's figures, and `percent()` is 100.
+- `waiting` may be 0, and then changes are accepted only between rounds. `slots` and `allowance` are at least 1.
