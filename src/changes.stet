@@ -84,7 +84,6 @@ pub fn ChangeList.apply_to(edit self, edit slots: Slots<K, V>, allowance: Size) 
       after_changes(slots.rows, @changes[@applied + done..@end]),
       after_changes(old slots.rows, @pending()),
     )
-    invariant if done == 0 { identical(slots, old slots) }
 
     slots.apply(@changes[@applied + done])
   }

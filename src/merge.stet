@@ -116,6 +116,8 @@ inline fn Merge.merge_both_ends<K: Plain + Ordered + Key, V: Plain>(
   for taken in 0..count {
     invariant @left <= left and @right <= right and left + right == @left + @right + taken
     invariant left_end + right_end == @left_end + @right_end - taken
+
+    // At each end, what's been written and the merge of what hasn't been read make the answer.
     invariant identical(
       @answer(from),
       to[@start..front + taken] + merged(from[left..@middle], from[right..@end]),
@@ -155,7 +157,6 @@ inline fn Merge.merge_front<K: Plain + Ordered + Key, V: Plain>(
   front = @front()
   var left = @left, right = @right
   for taken in 0..count {
-    invariant left + right == @left + @right + taken
     invariant Row.is_before.calls.size <= taken and Row.move_to.calls.size == taken
 
     // What's been written, followed by the merge of what hasn't been read, is the answer.

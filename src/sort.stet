@@ -144,8 +144,11 @@ pub fn MergeSort.advance(edit self, allowance: Size) -> Size {
   while steps < allowance and @width < @size {
     invariant 0 <= steps <= allowance and @width >= 1 and is_in_pass(merge, @width, @size)
     invariant @rows.size == old @rows.size and @merged.size == @rows.size
+
+    // Each step brings the end one nearer, and pays for one move and at most one comparison.
     invariant steps + steps_from(merge, @width, @size) == (old self).steps_left()
     invariant Row.is_before.calls.size <= steps and Row.move_to.calls.size == steps
+
     invariant is_pass_on_track(@rows, @merged, @size, @width, merge)
     invariant is_permutation(@rows[..@size], (old self).contents())
     invariant if allowance == 0 { identical(@rows, old @rows) }
