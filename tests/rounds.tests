@@ -59,3 +59,15 @@ test "a key can have several parts, and a value needn't have an order" {
   expect table.tick() == :finished
   expect table.rows().map(row => row.value) == [2.5, 1.5, 0.5]
 }
+
+test "a row that equals the blank is seen once it's put, and not before" {
+  zeros = Row { slot: 0, key: 0, value: 0 }
+  var table = Table.new(Limits { slots: 1, waiting: 0, allowance: 1 }, blank: zeros)
+  expect table.rows().is_empty()
+  run_round(edit table)
+  expect table.progress.used.steps == 1 and table.rows().is_empty()
+
+  table.submit(:put(zeros))
+  run_round(edit table)
+  expect table.progress.used.steps == 1 and table.rows() == [zeros]
+}

@@ -1,0 +1,20 @@
+#!/bin/sh
+# Checks that using a table never makes the process grow.
+#
+# The programs are optimized, since that can change which bytes are written. Each case gets a new
+# process, since memory that an earlier table freed may still be resident.
+
+if [ ! -r /proc/self/smaps_rollup ]; then
+  echo "measuring resident memory needs Linux" > "$SKIP_FILE"
+  exit 0
+fi
+
+status=0
+check() { "$@" || { echo "failed: $*"; status=1; }; }
+
+stet build tests/memory/large.stet -o tmp/memory_large || exit 1
+for name in zero_blank other_blank full_waiting_list filled_late byte_keys; do
+  check tmp/memory_large $name
+done
+
+exit $status

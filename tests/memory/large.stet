@@ -1,0 +1,109 @@
+// Uses a new table of a million slots, and fails if the process grows. The argument names a case.
+
+import ticksort { Limits, Row, Table, Work }
+import ./measure { Growth, resident_kb }
+
+const slots = 1_000_000
+const no_waiting = Limits { slots, waiting: 0, allowance: 1000 }
+const zeros = Row { slot: 0, key: 0, value: 0 }
+const full_round = Work { steps: 21_000_000, ticks: 21_000 }
+
+fn check_no_growth(kb_when_made: Int) {
+  growth = resident_kb() - kb_when_made
+  if growth > 1024 { fail Growth { kb: growth } }
+}
+
+// Finishes the running round, which has to have announced just this much work, and to take it.
+fn finish<K: Plain + Ordered + Key, V: Plain>(edit table: Table<K, V>, expected: Work) {
+  while table.tick() == :working {}
+  if table.progress.announced != expected { panic("the round announced other figures") }
+  if table.progress.used != expected { panic("the round didn't take what it announced") }
+}
+
+fn fill<K: Plain + Ordered + Key, V: Plain>(
+  edit table: Table<K, V>,
+  row_for: fn(Size) -> Row<K, V>,
+) {
+  for slot in 0..slots { table.submit(:put(row_for(slot))) }
+}
+
+// Only one order passes, and checking it takes no memory.
+fn check_order<K: Plain + Ordered + Key, V: Plain + Equal>(
+  rows: [Row<K, V>],
+  row_for: fn(Size) -> Row<K, V>,
+) {
+  if rows.size != slots { panic("each slot should have a row") }
+  if rows.any(row => row.slot >= slots or row != row_for(row.slot)) { panic("a row is wrong") }
+  if not rows.is_sorted_by(row => (row.key, row.slot)) { panic("the order is wrong") }
+  for at in 1..slots {
+    if rows[at - 1].slot == rows[at].slot { panic("a row is there twice") }
+  }
+}
+
+fn fill_and_sort_three_times<K: Plain + Ordered + Key, V: Plain + Equal>(
+  edit table: Table<K, V>,
+  kb_when_made: Int,
+  row_for: fn(Size) -> Row<K, V>,
+) {
+  fill(edit table, row_for)
+  for _ in 0..3 {
+    _ = table.start()
+    finish(edit table, full_round)
+    check_order(table.rows(), row_for)
+    check_no_growth(kb_when_made)
+  }
+}
+
+fn full_table<K: Plain + Ordered + Key, V: Plain + Equal>(
+  blank: Row<K, V>,
+  row_for: fn(Size) -> Row<K, V>,
+) {
+  var table = Table.new(no_waiting, blank)
+  fill_and_sort_three_times(edit table, resident_kb(), row_for)
+}
+
+fn mixed_row(slot: Size) -> Row<Int, Int> { Row { slot, key: slot % 977, value: slot } }
+
+fn tied_row(slot: Size) -> Row<Int, Int> { Row { slot, key: 5, value: slot } }
+
+fn full_waiting_list() {
+  var table = Table.new(Limits { ..no_waiting, waiting: slots }, zeros)
+  kb_when_made = resident_kb()
+  _ = table.start()
+  fill(edit table, tied_row)
+  finish(edit table, Work { steps: 1_000_000, ticks: 1000 })
+
+  for round in 2..=3 {
+    _ = table.start()
+    if round == 2 { fill(edit table, tied_row) }
+    finish(edit table, Work { steps: 22_000_000, ticks: 22_000 })
+    check_order(table.rows(), tied_row)
+    check_no_growth(kb_when_made)
+  }
+}
+
+fn filled_late() {
+  var table = Table.new(no_waiting, zeros)
+  kb_when_made = resident_kb()
+  for slot in 0..3 { table.submit(:put(mixed_row(slot))) }
+  _ = table.start()
+  finish(edit table, Work { steps: 1_000_006, ticks: 1001 })
+  check_no_growth(kb_when_made)
+  fill_and_sort_three_times(edit table, kb_when_made, mixed_row)
+}
+
+fn main() {
+  [name] = Env.args() else panic("name one case")
+  match name {
+    "zero_blank" => full_table(zeros, mixed_row)
+    "other_blank" => full_table(Row { ..zeros, key: -1 }, mixed_row)
+    "full_waiting_list" => full_waiting_list()
+    "filled_late" => filled_late()
+    "byte_keys" => full_table(Row { slot: 0, key: u8(0), value: () }, slot => Row {
+      slot,
+      key: u8(slot % 251),
+      value: (),
+    })
+    else => panic("there's no such case")
+  }
+}

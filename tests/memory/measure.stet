@@ -1,0 +1,23 @@
+// What Linux says that this process holds in memory.
+
+import io
+
+pub data Growth { kb: Int }
+
+Growth is Shown {
+  fn text(self) -> LogLine { "the process grew by {@kb} KB after the table was made" }
+}
+
+// All of its resident memory, in kilobytes.
+pub fn resident_kb() -> Int { kilobytes_of("Rss:") }
+
+// This file's figures are exact, and those in `status` and `statm` may lag.
+fn kilobytes_of(label: Str) -> Int {
+  for line in io.read_text("/proc/self/smaps_rollup").lines() {
+    if line.strip_prefix(label) is some(rest) {
+      return rest.trim_suffix("kB").trim().to_int() else panic("{label} should be a number")
+    }
+  }
+
+  panic("there should be a line for {label}")
+}
