@@ -17,4 +17,12 @@ for name in zero_blank other_blank full_waiting_list filled_late byte_keys; do
   check tmp/memory_large $name
 done
 
+stet build tests/memory/drawn.stet -o tmp/memory_drawn || exit 1
+for seed in $(seq 1 200); do
+  check tmp/memory_drawn $seed
+done
+
+stet build tests/memory/huge_rows.stet -o tmp/memory_huge_rows || exit 1
+check tmp/memory_huge_rows
+
 exit $status

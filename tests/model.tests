@@ -1,7 +1,7 @@
 // Compares the table with a plain one that applies each change and sorts each round all at once.
 
 import random
-import ticksort { Change, Limits, Refusal, Row, Work }
+import ticksort { Change, Limits, Refusal, Row, Table, Work }
 import ./helpers { TestTable, new_table }
 
 type Model {
@@ -105,6 +105,26 @@ test "any calls agree with the model" (
   limits = Limits { slots: size + 1, waiting, allowance: pace + 1 }
   var table = new_table(limits), model = Model { limits }
   for value, call in calls { model.call(edit table, call, value) }
+  model.settle(edit table)
+}
+
+test "the blank row makes no difference to any call" (
+  blank: Row<Int, Int>,
+  size: Small,
+  waiting: Small,
+  pace: Small,
+  calls: List<Call>,
+) {
+  limits = Limits { slots: size + 1, waiting, allowance: pace + 1 }
+  var table = Table.new(limits, blank), model = Model { limits }
+  var usual = new_table(limits), usual_model = Model { limits }
+  for value, call in calls {
+    model.call(edit table, call, value)
+    usual_model.call(edit usual, call, value)
+    expect table.progress == usual.progress and table.next_round() == usual.next_round()
+    expect table.is_round_due() == usual.is_round_due()
+  }
+
   model.settle(edit table)
 }
 

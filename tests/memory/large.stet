@@ -1,17 +1,14 @@
 // Uses a new table of a million slots, and fails if the process grows. The argument names a case.
 
 import ticksort { Limits, Row, Table, Work }
-import ./measure { Growth, resident_kb }
+import ./measure { check_growth, resident_kb }
 
 const slots = 1_000_000
 const no_waiting = Limits { slots, waiting: 0, allowance: 1000 }
 const zeros = Row { slot: 0, key: 0, value: 0 }
 const full_round = Work { steps: 21_000_000, ticks: 21_000 }
 
-fn check_no_growth(kb_when_made: Int) {
-  growth = resident_kb() - kb_when_made
-  if growth > 1024 { fail Growth { kb: growth } }
-}
+fn check_no_growth(kb_when_made: Int) { check_growth(resident_kb() - kb_when_made, slack_kb: 1024) }
 
 // Finishes the running round, which has to have announced just this much work, and to take it.
 fn finish<K: Plain + Ordered + Key, V: Plain>(edit table: Table<K, V>, expected: Work) {
@@ -64,6 +61,8 @@ fn full_table<K: Plain + Ordered + Key, V: Plain + Equal>(
 
 fn mixed_row(slot: Size) -> Row<Int, Int> { Row { slot, key: slot % 977, value: slot } }
 
+fn byte_row(slot: Size) -> Row<u8, ()> { Row { slot, key: u8(slot % 251), value: () } }
+
 fn tied_row(slot: Size) -> Row<Int, Int> { Row { slot, key: 5, value: slot } }
 
 fn full_waiting_list() {
@@ -99,11 +98,7 @@ fn main() {
     "other_blank" => full_table(Row { ..zeros, key: -1 }, mixed_row)
     "full_waiting_list" => full_waiting_list()
     "filled_late" => filled_late()
-    "byte_keys" => full_table(Row { slot: 0, key: u8(0), value: () }, slot => Row {
-      slot,
-      key: u8(slot % 251),
-      value: (),
-    })
+    "byte_keys" => full_table(byte_row(0), byte_row)
     else => panic("there's no such case")
   }
 }
