@@ -1,8 +1,7 @@
 # Notes
 
 ## Open questions about the spec
-- **What does the allowance count?** The spec says "comparisons and moves". Here it counts steps, and a step is at most one comparison and one move, so an allowance of 100 permits 100 of each. If the two are meant to share one budget, pass half of it.
-- **What is a change?** The spec doesn't say. Here a table has numbered slots, and a change puts a row in a slot or empties one. So a change that was accepted can never be turned down later because the table is full.
+None.
 
 ## Rules that must always hold
 1. No tick does more work than I allowed.
@@ -11,6 +10,8 @@
 4. A finished order is sorted, and has each row that the table had when the round started, once.
 5. A change is either refused to my face, leaving everything as it was, or takes effect in the next round that starts.
 6. Once the table is made, nothing allocates, recurses or panics.
+7. Once my table is made, using it never makes its memory grow.
+8. The blank row that I choose makes no difference to any later call.
 
 ## Other rules
 - A put replaces the row in its slot. Removing from an empty slot is accepted and does nothing.

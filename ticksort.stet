@@ -9,6 +9,7 @@ pub module
 must not panic
 
 import ./src/changes { ChangeList, after_changes }
+import ./src/memory { resident_list }
 import ./src/row { is_ordered, rows_in }
 import ./src/slots { Slots }
 import ./src/sort { MergeSort, more_rows_take_more_steps, steps_in_passes }
@@ -112,8 +113,8 @@ spec fn Table.most_steps_left(self) -> Int {
   @round_changes.size() + @limits.slots - @gathered + steps_in_passes(1, rows)
 }
 
-// Makes an empty table, with all the memory that it will ever use. `blank` is any row. It only
-// fills the unused memory, and is never shown to a reader.
+// Makes an empty table, with all the memory that it will ever use already resident. `blank` is any
+// row. It only fills the unused memory, and makes no difference to any later call.
 pub fn Table.new(limits: Limits, blank: Row<K, V>) -> Table<K, V> {
   claim result.limits == limits and result.rows().is_empty() and not result.progress.is_running
   claim every slot in result.latest() { slot is none }
@@ -122,12 +123,12 @@ pub fn Table.new(limits: Limits, blank: Row<K, V>) -> Table<K, V> {
     limits,
     progress: Progress {},
     has_new_changes: false,
-    slots: Slots.new(limits.slots),
+    slots: Slots.new(limits.slots, blank),
     waiting: ChangeList.new(limits.waiting),
     round_changes: ChangeList.new(limits.waiting),
     gathered: 0,
     sort: MergeSort.new(limits.slots, blank),
-    published: List.filled(limits.slots, blank),
+    published: resident_list(limits.slots, blank),
     published_size: 0,
   }
 }

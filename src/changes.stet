@@ -1,5 +1,6 @@
 // A bounded list of changes that is filled, and then applied from its oldest change to its newest.
 
+import ./memory { resident_list }
 import ./row { Row }
 import ./slots { Change, Slots }
 
@@ -49,7 +50,7 @@ pub proof fn newest_change_is_last<K: Plain + Ordered + Key, V: Plain>(
 }
 
 pub fn ChangeList.new(capacity: Size) -> ChangeList<K, V> {
-  ChangeList { changes: List.filled(capacity, :remove(0)), applied: 0, end: 0 }
+  ChangeList { changes: resident_list(capacity, :remove(0)), applied: 0, end: 0 }
 }
 
 pub fn ChangeList.size(self) -> Size { @end - @applied }

@@ -1,5 +1,6 @@
 // The table's rows by slot, in no order. Changes are made here, where no reader looks.
 
+import ./memory { resident_list }
 import ./row { Row, rows_in }
 import ./runs { has_rising_slots }
 
@@ -56,7 +57,13 @@ pub proof fn gathering_in_parts<K: Plain + Ordered + Key, V: Plain>(
   if middle < end { gathering_in_parts(slots, middle, end - 1) }
 }
 
-pub fn Slots.new(count: Size) -> Slots<K, V> { Slots { rows: List.filled(count, none), filled: 0 } }
+pub fn Slots.new(count: Size, blank: Row<K, V>) -> Slots<K, V> {
+  // A put builds its optional on the stack. Building one here makes that much stack resident too,
+  // which matters when rows are large.
+  var rows = resident_list(count, some(blank))
+  for edit slot in rows { slot = none }
+  Slots { rows, filled: 0 }
+}
 
 // This is one step, since it moves one row.
 pub fn Slots.apply(edit self, change: Change<K, V>) {

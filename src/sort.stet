@@ -1,6 +1,7 @@
 // A pausable bottom-up merge sort. Each pass merges runs of `width` rows into runs of twice that,
 // and takes one step for each row, whatever the keys are.
 
+import ./memory { resident_list }
 import ./merge { Merge }
 import ./row { Row, is_ordered, rows_in }
 import ./runs { after_pass, has_rising_slots, is_in_runs }
@@ -89,8 +90,8 @@ pub fn MergeSort.new(capacity: Size, blank: Row<K, V>) -> MergeSort<K, V> {
   claim result.size == 0 and result.capacity() == capacity
 
   MergeSort {
-    rows: List.filled(capacity, blank),
-    merged: List.filled(capacity, blank),
+    rows: resident_list(capacity, blank),
+    merged: resident_list(capacity, blank),
     size: 0,
     width: 1,
     merge: Merge.new(0, 1, 0),

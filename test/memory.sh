@@ -25,4 +25,7 @@ done
 stet build tests/memory/huge_rows.stet -o tmp/memory_huge_rows || exit 1
 check tmp/memory_huge_rows
 
+# A development build lays out its stack differently.
+check stet run tests/memory/huge_rows.stet
+
 exit $status
