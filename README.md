@@ -10,7 +10,7 @@ fn main() {
   limits = Limits { slots: 100, waiting: 8, allowance: 50 }
   Console.print("no round takes over {limits.worst_case().ticks} ticks")  // 17
 
-  // This is the only call that allocates. The blank row just fills unused memory.
+  // This is the only call that takes memory. The blank row just fills what's unused.
   var table = Table.new(limits, blank: Row { slot: 0, key: 0, value: ' ' })
   table.submit(:put(Row { slot: 0, key: 30, value: 'b' }))
   table.submit(:put(Row { slot: 1, key: 10, value: 'a' }))
@@ -29,7 +29,7 @@ A table has numbered *slots*, each empty or holding one row with a key and a val
 
 | Call | What it does |
 |-|-|
-| `Table.new(limits, blank)` | Makes an empty table. It holds `4 * slots` rows and `2 * waiting` changes, and its time depends on those, so call it at start-up. |
+| `Table.new(limits, blank)` | Makes an empty table. It holds `4 * slots` rows and `2 * waiting` changes, and writes to all of them, so call it at start-up. |
 | `table.submit(change)` | Accepts `:put(row)` or `:remove(slot)`, or fails with `:waiting_list_is_full` or `:no_such_slot`. |
 | `table.is_round_due()` | Says whether there are new changes, and no round is running. |
 | `table.next_round()` | Returns the most steps and ticks that a round could need if it were the next to start. |
@@ -49,6 +49,11 @@ steps: one to apply each waiting change, one to look at each slot, and one for e
 
 The whole waiting list is free again as soon as a round starts. Between rounds, a change only waits if others are waiting, so a new table can be filled at once. A table has one owner, and does no locking.
 
+## Memory
+When `Table.new` returns, all the memory that the table will ever use is resident. No later call brings in more, whatever the limits, the blank row and the kinds of key and value are.
+
+**Holding that memory resident afterwards, against swapping, is the host's job,** as with `mlockall` on Linux. So are the program's code and its stack. A put needs about one row of stack, and `Table.new` brings in that much below the place that it's called from.
+
 ## What's proved
 - **No tick exceeds its allowance,** in comparisons or in moves. `start` makes none of either, and `submit` makes at most one move.
 - **No round exceeds its announced steps or ticks,** and no announcement exceeds `worst_case()`. After the announced number of ticks the round has finished, whatever changes arrived meanwhile (proved.stet).
@@ -60,16 +65,18 @@ The proofs cover tables of every size. They're checked for the types that this p
 
 ## What's only tested
 - That a round takes no fewer steps than the formula says, so that the worst case is really reached.
+- That memory doesn't grow once the table is made. The proofs only rule out allocating, so test/memory.sh measures the process on Linux, for tables of a million slots, for rows of 1.5 MB, and for drawn limits, blanks and kinds of row.
+- That the blank row changes no figure that a later call gives.
 - The figure that `percent()` gives, and that `is_round_due()` is false when there's nothing to do.
 - The package as a whole is also compared with a plain model (tests/model.tests), and run on a million rows (test/million_rows.stet).
 
 ## Speed
-The proofs count comparisons and moves, and not time, so measure a tick on your own processor. `stet build bench/main.stet -o tmp/bench` builds the benchmark. On one shared x86-64 machine, with 24-byte rows and random keys:
+The proofs count comparisons and moves, and not time, so measure a tick on your own processor. `stet build bench/main.stet -o tmp/bench` builds the benchmark. It makes a new table, with 24-byte rows and a blank of zeros, and times nine rounds on random keys, **with the first round included.** These are the medians of 11 runs on one shared x86-64 machine:
 
-| Rows | Ticks of 1,000 steps | A median tick | A whole round | Std's sort, which can't pause |
-|-:|-:|-:|-:|-:|
-| 1,000 | 11 | 2 µs | 0.03 ms | 0.02 ms |
-| 100,000 | 1,800 | 3 µs | 5 ms | 3 ms |
-| 1,000,000 | 21,000 | 3 µs | 73 ms | 48 ms |
+| Rows | Making the table | Ticks of 1,000 steps | A median tick | The longest tick | The longest in the first round | A whole round | Std's sort, which can't pause |
+|-:|-:|-:|-:|-:|-:|-:|-:|
+| 1,000 | 0.06 ms | 11 | 3 µs | 9 µs | 7 µs | 0.03 ms | 0.02 ms |
+| 100,000 | 5 ms | 1,800 | 3 µs | 71 µs | 40 µs | 7 ms | 7 ms |
+| 1,000,000 | 31 ms | 21,000 | 7 µs | 232 µs | 109 µs | 184 ms | 83 ms |
 
-There, 99.9% of ticks took under 40 µs.
+The longest tick in any of those runs took 3.5 ms. That machine can interrupt a program at any time, and a rare tick of a few milliseconds turns up there in late rounds as well as first ones.
