@@ -1,7 +1,8 @@
 // Laws about several calls. This file is only here for its proofs, and can't be imported.
 
-import ./src/row { is_ordered, rows_in }
-import ./ticksort { Change, Table }
+import ./src/row { Row, is_ordered, rows_in }
+import ./src/slots { Slots }
+import ./ticksort { Change, Limits, Progress, Table }
 
 // A key of several parts, so that the proofs are checked for more than a plain Int.
 type Priority = (u8, Int)
@@ -32,4 +33,30 @@ pub fn announced_ticks_are_enough(
 
     _ = table.tick()
   }
+}
+
+// Makes every public call that only reads, with any arguments. None of them takes a step, touches
+// the heap or recurses, which `never panics` rules out at any depth.
+pub fn reading_takes_no_steps(
+  table: Table<Priority, u32>,
+  change: Change<Priority, u32>,
+  limits: Limits,
+  progress: Progress,
+  rows: Size,
+  changes: Size,
+) {
+  claim Row.is_before.calls.size + Row.move_to.calls.size + Slots.apply.calls.size == 0
+  claim terminates
+  claim never panics
+  claim never allocates
+  claim never frees
+
+  _ = table.rows()
+  _ = table.waiting_count()
+  _ = table.is_round_due()
+  _ = table.next_round()
+  _ = change.slot()
+  _ = limits.worst_case()
+  _ = limits.work_for(rows, changes)
+  _ = progress.percent()
 }

@@ -6,6 +6,8 @@
 
 pub module
 
+// This allows a recursion whose depth is limited, so each call also has `claim never panics`, which
+// allows none. The calls that only read have theirs in proved.stet.
 must not panic
 
 import ./src/changes { ChangeList, after_changes }
@@ -118,6 +120,8 @@ spec fn Table.most_steps_left(self) -> Int {
 pub fn Table.new(limits: Limits, blank: Row<K, V>) -> Table<K, V> {
   claim result.limits == limits and result.rows().is_empty() and not result.progress.is_running
   claim every slot in result.latest() { slot is none }
+  claim terminates
+  claim never panics
 
   Table {
     limits,
@@ -159,7 +163,9 @@ pub fn Table.submit(edit self, change: Change<K, V>) fails Refusal {
   claim row.Row.is_before.calls.size == 0 and row.Row.move_to.calls.size == 0
   claim Slots.apply.calls.size <= 1
   claim terminates
+  claim never panics
   claim never allocates
+  claim never frees
 
   if change.slot() >= @limits.slots { fail :no_such_slot }
 
@@ -211,7 +217,9 @@ pub fn Table.start(edit self) -> Work fails Refusal {
   // It takes no steps.
   claim row.Row.is_before.calls.size + row.Row.move_to.calls.size + Slots.apply.calls.size == 0
   claim terminates
+  claim never panics
   claim never allocates
+  claim never frees
 
   if @progress.is_running { fail :round_is_running }
   @progress = Progress { is_running: true, announced: @next_round() }
@@ -248,6 +256,7 @@ pub fn Table.tick(edit self) -> Status {
   claim row.Row.move_to.calls.size + Slots.apply.calls.size
     <= @progress.used.steps - old @progress.used.steps
   claim terminates
+  claim never panics
   claim never allocates
   claim never frees
 
