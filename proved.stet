@@ -46,6 +46,7 @@ pub fn reading_takes_no_steps(
   changes: Size,
 ) {
   claim Row.is_before.calls.size + Row.move_to.calls.size + Slots.apply.calls.size == 0
+  claim never uses Slots.look_at
   claim terminates
   claim never panics
   claim never allocates

@@ -68,11 +68,11 @@ pub type Table<K: Plain + Ordered + Key, V: Plain> {
   // If no round is running or due, readers see every change that was ever accepted.
   claim @has_new_changes or @waiting.size() == 0
   claim if not @has_new_changes and not @progress.is_running {
-    is_permutation(@published[..@published_size], rows_in(@slots.rows))
+    is_permutation(@published[..@published_size], rows_in(@slots.contents()))
   }
 
   // The buffers have the sizes that the limits give.
-  claim @slots.rows.size == @limits.slots and @sort.capacity() == @limits.slots
+  claim @slots.contents().size == @limits.slots and @sort.capacity() == @limits.slots
   claim @published.size == @limits.slots
   claim @waiting.capacity() == @limits.waiting and @round_changes.capacity() == @limits.waiting
   claim @waiting.fits(@limits.slots) and @round_changes.fits(@limits.slots)
@@ -81,16 +81,16 @@ pub type Table<K: Plain + Ordered + Key, V: Plain> {
   // The phases come in order: apply the changes, gather the rows, and sort them.
   claim @round_changes.size() == 0 or (@progress.is_running and @gathered == 0)
   claim if @progress.is_running {
-    @sort.size == @slots.rows[..@gathered].count(slot => slot is not none)
+    @sort.size == @slots.contents()[..@gathered].count(slot => slot is not none)
   } else {
     @sort.size == 0
   }
 
   claim if @progress.is_running {
     if @gathered < @limits.slots {
-      identical(@sort.contents(), rows_in(@slots.rows[..@gathered]))
+      identical(@sort.contents(), rows_in(@slots.contents()[..@gathered]))
     } else {
-      is_permutation(@sort.contents(), rows_in(@slots.rows))
+      is_permutation(@sort.contents(), rows_in(@slots.contents()))
     }
   }
 
@@ -103,7 +103,7 @@ pub type Table<K: Plain + Ordered + Key, V: Plain> {
 
 // What each slot holds once the running round's changes are made. This is what that round sorts.
 pub spec fn Table.snapshot(self) -> [Row<K, V>?] {
-  after_changes(@slots.rows, @round_changes.pending())
+  after_changes(@slots.contents(), @round_changes.pending())
 }
 
 // What each slot holds once every accepted change is made.
@@ -162,6 +162,7 @@ pub fn Table.submit(edit self, change: Change<K, V>) fails Refusal {
   // It does no more than one step's work.
   claim row.Row.is_before.calls.size == 0 and row.Row.move_to.calls.size == 0
   claim Slots.apply.calls.size <= 1
+  claim never uses Slots.look_at
   claim terminates
   claim never panics
   claim never allocates
@@ -216,6 +217,7 @@ pub fn Table.start(edit self) -> Work fails Refusal {
 
   // It takes no steps.
   claim row.Row.is_before.calls.size + row.Row.move_to.calls.size + Slots.apply.calls.size == 0
+  claim never uses Slots.look_at
   claim terminates
   claim never panics
   claim never allocates
@@ -251,10 +253,15 @@ pub fn Table.tick(edit self) -> Status {
 
   claim identical(@snapshot(), (old self).snapshot()) and identical(@latest(), (old self).latest())
 
-  // The count is honest: each comparison and each move has a step that pays for it.
+  // The count is honest: each comparison, move and look at a slot has a step that pays for it.
   claim row.Row.is_before.calls.size <= @progress.used.steps - old @progress.used.steps
   claim row.Row.move_to.calls.size + Slots.apply.calls.size
     <= @progress.used.steps - old @progress.used.steps
+  claim Slots.look_at.calls.size <= 1
+  claim every Slots.look_at(_, from, to) returned _ {
+    to - from <= @progress.used.steps - old @progress.used.steps
+  }
+
   claim terminates
   claim never panics
   claim never allocates
@@ -272,9 +279,9 @@ pub fn Table.tick(edit self) -> Status {
 
   if @gathered < @limits.slots {
     count = min(@limits.allowance - steps, @limits.slots - @gathered)
-    proof slots.gathering_in_parts(@slots.rows, @gathered, @gathered + count)
-    proof slots.gathered_slots_rise(@slots.rows[..@gathered + count])
-    @sort.load(@slots.rows[@gathered..@gathered + count])
+    proof slots.gathering_in_parts(@slots.contents(), @gathered, @gathered + count)
+    proof slots.gathered_slots_rise(@slots.contents()[..@gathered + count])
+    @sort.load(@slots.look_at(@gathered, @gathered + count))
     @gathered += count
     steps += count
   }

@@ -68,22 +68,23 @@ pub fn ChangeList.push(edit self, change: Change<K, V>) {
 // Applies as many changes as are allowed, at one step each, and returns how many that was. The list
 // gets its room back once all of them have been applied.
 pub fn ChangeList.apply_to(edit self, edit slots: Slots<K, V>, allowance: Size) -> Size {
-  proved require @fits(slots.rows.size)
+  proved require @fits(slots.contents().size)
   claim result == min(allowance, (old self).size()) and @size() == (old self).size() - result
-  claim slots.rows.size == old slots.rows.size and slots.filled <= old slots.filled + result
+  claim slots.contents().size == (old slots).contents().size
+    and slots.filled <= old slots.filled + result
   claim identical(
-    after_changes(slots.rows, @pending()),
-    after_changes(old slots.rows, (old self).pending()),
+    after_changes(slots.contents(), @pending()),
+    after_changes((old slots).contents(), (old self).pending()),
   )
   claim Slots.apply.calls.size == result
   claim if result == 0 { identical(slots, old slots) }
-  claim @fits(slots.rows.size) and @capacity() == (old self).capacity()
+  claim @fits(slots.contents().size) and @capacity() == (old self).capacity()
 
   count = min(allowance, @size())
   for done in 0..count {
     invariant identical(
-      after_changes(slots.rows, @changes[@applied + done..@end]),
-      after_changes(old slots.rows, @pending()),
+      after_changes(slots.contents(), @changes[@applied + done..@end]),
+      after_changes((old slots).contents(), @pending()),
     )
 
     slots.apply(@changes[@applied + done])

@@ -25,11 +25,14 @@ pub spec fn Change.made_to(self, slots: [Row<K, V>?]) -> [Row<K, V>?] {
 }
 
 pub type Slots<K: Plain + Ordered + Key, V: Plain> {
-  pub readonly rows: List<Row<K, V>?>,
+  // This is private so that other modules have to call `look_at`, which claims can count.
+  rows: List<Row<K, V>?>,
   pub readonly filled: Size,
 }
   claim @filled == @rows.count(slot => slot is not none)
   claim are_in_place(@rows)
+
+pub spec fn Slots.contents(self) -> [Row<K, V>?] { @rows }
 
 pub spec fn are_in_place<K: Plain + Ordered + Key, V: Plain>(slots: [Row<K, V>?]) -> Bool {
   every at in 0..slots.size {
@@ -63,6 +66,14 @@ pub fn Slots.new(count: Size, blank: Row<K, V>) -> Slots<K, V> {
   var rows = resident_list(count, some(blank))
   for edit slot in rows { slot = none }
   Slots { rows, filled: 0 }
+}
+
+// Lends the slots in from..to. Each of them is one step.
+pub fn Slots.look_at(self, from: Size, to: Size) -> [Row<K, V>?] {
+  require from <= to <= @rows.size
+  claim identical(result, @rows[from..to])
+
+  @rows[from..to]
 }
 
 // This is one step, since it moves one row.
