@@ -188,6 +188,9 @@ pub fn MergeSort.unload(edit self, edit buffer: List<Row<K, V>>) -> Size {
   claim identical(buffer[..result], (old self).contents())
   claim buffer.size == @capacity() and @capacity() == (old self).capacity()
 
+  // The whole buffers trade places, which copying the sorted rows wouldn't do.
+  claim identical(buffer, old @rows) and identical(@rows, old buffer)
+
   swap(edit @rows, edit buffer)
   @merge = Merge.new(0, @width, 0)
   replace(edit @size, 0)
