@@ -1,0 +1,137 @@
+// Brings a table to some stage of its life, and makes one call there. test/cost.py measures the
+// work that this takes.
+
+import ticksort { Change, Limits, Row, Table }
+
+type Keys = mixed | rising | falling | equal
+
+// One slot in every `spacing` has a row.
+data Plan { limits: Limits, keys: Keys = :mixed, spacing: Int = 1 }
+
+// These come in order. The first round publishes the rows while the waiting list fills up.
+// `ticked(n)` is after n ticks of the second round, with room for one more change to wait.
+type Stage = made | filled | between_rounds | ticked(Int)
+
+// The first four aren't calls of the package. The others are measured against them.
+type Call =
+  | nothing
+  | compare_rows
+  | copy_row
+  | read_every_row
+  | tick
+  | start
+  | put
+  | remove
+  | put_in_no_slot
+  | slot
+  | rows
+  | waiting_count
+  | is_round_due
+  | next_round
+  | percent
+  | worst_case
+  | work_for
+
+pub fn small_row(slot: Size, key: Int) -> Row<Int, Int> { Row { slot, key, value: 0 } }
+
+pub fn every_stage(plan: Plan) -> List<Stage> {
+  with_ticks(List.filled_by(plan.limits.worst_case().ticks + 1, ticks => ticks))
+}
+
+// For a full table, the stages just before each phase or pass of a round begins or ends.
+pub fn turning_points(plan: Plan) -> List<Stage> {
+  limits = plan.limits
+  var ticks: List<Int> = [0]
+  for step in limits.waiting..=limits.worst_case().steps by limits.slots {
+    ticks.push_unique(max(step - 1, 0) / limits.allowance)
+    ticks.push_unique(step / limits.allowance)
+  }
+
+  with_ticks(ticks)
+}
+
+fn with_ticks(ticks: [Int]) -> List<Stage> {
+  [Stage.made, :filled, :between_rounds] + ticks.map(count => Stage.ticked(count))
+}
+
+// Returns the steps that the call took, and how many of those were changes.
+pub fn call_at<K: Plain + Ordered + Key, V: Plain>(
+  plan: Plan,
+  row_for: fn(Size, Int) -> Row<K, V>,
+  stage: Stage,
+  call: Call,
+) -> (Int, Int) {
+  var table = table_at(plan, row_for, stage)
+  limits = plan.limits
+  var pair = List.filled_by(2, slot => row_for(slot, slot))
+  put = Change<K, V>.put(row_for(limits.slots / 2, 0))
+  stray = Change<K, V>.put(row_for(limits.slots, 0))
+  steps_before = table.progress.used.steps
+  match call {
+    :nothing => {}
+    :compare_rows => _ = pair[0].key < pair[1].key
+    :copy_row => pair[0] = pair[1]
+    :read_every_row => _ = table.rows().count(row => row.slot > 0)
+    :tick => _ = table.tick()
+    :start => _ = table.start() catch _ {}
+    :put => table.submit(put) catch _ {}
+    :remove => table.submit(:remove(limits.slots / 2)) catch _ {}
+    :put_in_no_slot => table.submit(stray) catch _ {}
+    :slot => _ = put.slot()
+    :rows => _ = table.rows()
+    :waiting_count => _ = table.waiting_count()
+    :is_round_due => _ = table.is_round_due()
+    :next_round => _ = table.next_round()
+    :percent => _ = table.progress.percent()
+    :worst_case => _ = limits.worst_case()
+    :work_for => _ = limits.work_for(limits.slots, limits.waiting)
+  }
+
+  steps = table.progress.used.steps - steps_before
+  match call {
+    :tick => (steps, (limits.waiting - steps_before).clamp(0, steps))
+    :put | :remove => (1, 1)
+    else => (0, 0)
+  }
+}
+
+fn table_at<K: Plain + Ordered + Key, V: Plain>(
+  plan: Plan,
+  row_for: fn(Size, Int) -> Row<K, V>,
+  stage: Stage,
+) -> Table<K, V> {
+  var table = Table.new(plan.limits, blank: row_for(0, 0))
+  if stage == :made { return table }
+
+  fill(edit table, plan, row_for, plan.limits.slots)
+  if stage == :filled { return table }
+
+  _ = table.start()
+  fill(edit table, plan, row_for, plan.limits.waiting)
+  while table.tick() == :working {}
+  :ticked(ticks) = stage else return table
+
+  _ = table.start()
+  fill(edit table, plan, row_for, plan.limits.waiting - 1)
+  for _ in 0..ticks { _ = table.tick() }
+  table
+}
+
+// Submits one change for each of the first `count` slots.
+fn fill<K: Plain + Ordered + Key, V: Plain>(
+  edit table: Table<K, V>,
+  plan: Plan,
+  row_for: fn(Size, Int) -> Row<K, V>,
+  count: Int,
+) {
+  for slot in 0..count {
+    key = match plan.keys {
+      :mixed => slot * 7919 % 1009
+      :rising => slot
+      :falling => -slot
+      :equal => 0
+    }
+
+    table.submit(if slot % plan.spacing == 0 { :put(row_for(slot, key)) } else { :remove(slot) })
+  }
+}
