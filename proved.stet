@@ -16,6 +16,7 @@ pub fn announced_ticks_are_enough(
   require not table.progress.is_running
   claim not table.progress.is_running
   claim is_ordered(table.rows()) and is_permutation(table.rows(), rows_in((old table).latest()))
+  claim if arrivals.is_empty() { not table.is_round_due() }
   claim never allocates
   claim never frees
 

@@ -120,6 +120,7 @@ spec fn Table.most_steps_left(self) -> Int {
 pub fn Table.new(limits: Limits, blank: Row<K, V>) -> Table<K, V> {
   claim result.limits == limits and result.rows().is_empty() and not result.progress.is_running
   claim every slot in result.latest() { slot is none }
+  claim result.waiting_count() == 0 and not result.is_round_due()
   claim terminates
   claim never panics
 
@@ -159,6 +160,11 @@ pub fn Table.submit(edit self, change: Change<K, V>) fails Refusal {
   claim if @progress.is_running { identical(@snapshot(), (old self).snapshot()) }
   claim identical(@rows(), (old self).rows()) and @progress == old @progress
 
+  // It takes a place in the list only if it has to wait, and it makes a round due.
+  claim if succeeds {
+    @waiting_count() == (old self).waiting_count() + Int(must_wait) and @has_new_changes
+  }
+
   // It does no more than one step's work.
   claim row.Row.is_before.calls.size == 0 and row.Row.move_to.calls.size == 0
   claim Slots.apply.calls.size <= 1
@@ -184,6 +190,7 @@ pub fn Table.submit(edit self, change: Change<K, V>) fails Refusal {
 
 // Whether no round is running, and there are changes that readers haven't seen.
 pub fn Table.is_round_due(self) -> Bool {
+  claim not (result and @progress.is_running)
   claim if not result and not @progress.is_running { is_permutation(@rows(), rows_in(@latest())) }
 
   @has_new_changes and not @progress.is_running
@@ -210,7 +217,7 @@ pub fn Table.start(edit self) -> Work fails Refusal {
 
   // The round takes every change that has been accepted.
   claim if succeeds {
-    identical(@snapshot(), (old self).latest()) and @waiting_count() == 0
+    identical(@snapshot(), (old self).latest()) and @waiting_count() == 0 and not @has_new_changes
   }
 
   claim identical(@latest(), (old self).latest()) and identical(@rows(), (old self).rows())
@@ -235,6 +242,7 @@ pub fn Table.start(edit self) -> Work fails Refusal {
 pub fn Table.tick(edit self) -> Status {
   // A tick takes its whole allowance unless it finishes, and never more.
   claim (result == :idle) == not old @progress.is_running
+  claim if result == :idle { identical(self, old self) }
   claim (result == :working) == @progress.is_running
   claim @progress.used.steps <= old @progress.used.steps + @limits.allowance
   claim if result == :working {
@@ -252,6 +260,7 @@ pub fn Table.tick(edit self) -> Status {
   }
 
   claim identical(@snapshot(), (old self).snapshot()) and identical(@latest(), (old self).latest())
+  claim @waiting_count() == (old self).waiting_count() and @has_new_changes == old @has_new_changes
 
   // The count is honest: each comparison, move and look at a slot has a step that pays for it.
   claim row.Row.is_before.calls.size <= @progress.used.steps - old @progress.used.steps
