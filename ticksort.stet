@@ -200,6 +200,12 @@ pub fn Table.is_round_due(self) -> Bool {
 pub fn Table.next_round(self) -> Work {
   claim result.steps <= @limits.worst_case().steps and result.ticks <= @limits.worst_case().ticks
 
+  // It overstates the work only by supposing that each waiting change adds a row.
+  claim if not @progress.is_running {
+    most_rows = min(rows_in(@snapshot()).size + @waiting_count(), @limits.slots)
+    result == @limits.work_for(most_rows, @waiting_count())
+  }
+
   // Any change that hasn't been applied yet may add a row.
   rows = min(@slots.filled + @round_changes.size() + @waiting.size(), @limits.slots)
   proof more_rows_take_more_steps(1, rows, @limits.slots)

@@ -16,10 +16,18 @@ pub data Limits {
 pub data Work { steps: Int = 0, ticks: Int = 0 } where steps >= 0 and ticks >= 0
 
 // The most that any round of any table with these limits can need.
-pub fn Limits.worst_case(self) -> Work { @work_for(rows: @slots, changes: @waiting) }
+pub fn Limits.worst_case(self) -> Work {
+  claim result.steps == @waiting + @slots + sort.steps_in_passes(1, @slots)
+  claim (result.ticks - 1) * @allowance < result.steps <= result.ticks * @allowance
+
+  @work_for(rows: @slots, changes: @waiting)
+}
 
 // What a round needs to apply this many changes and sort this many rows, whatever their keys are.
 pub fn Limits.work_for(self, rows: Size, changes: Size) -> Work {
+  claim result.steps == changes + @slots + sort.steps_in_passes(1, rows)
+  claim (result.ticks - 1) * @allowance < result.steps <= result.ticks * @allowance
+
   steps = changes + @slots + sort.steps_to_sort(rows)
   Work { steps, ticks: steps.ceil_div(@allowance) }
 }
@@ -29,6 +37,13 @@ pub data Progress { is_running: Bool = false, used: Work = Work {}, announced: W
 
 // How much of the announced total has been used, rounded down. It's 100 when no round is running.
 pub fn Progress.percent(self) -> Int {
+  claim 0 <= result <= 100
+  claim if @is_running and @used.steps < @announced.steps {
+    result * @announced.steps <= 100 * @used.steps < (result + 1) * @announced.steps
+  } else {
+    result == 100
+  }
+
   if @used.steps >= @announced.steps or not @is_running { return 100 }
   Int(i128(@used.steps) * 100 / @announced.steps)
 }
