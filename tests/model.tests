@@ -11,9 +11,27 @@ type Model {
   waiting_count: Int = 0,
   visible: List<Row<Int, Int>> = [],
   round: Round? = none,
+  has_new_changes: Bool = false,
+  // How many rows there were before the waiting changes.
+  settled_size: Int = 0,
 }
 
-type Round { answer: List<Row<Int, Int>>, announced: Work, ticks: Int = 0 }
+type Round { answer: List<Row<Int, Int>>, announced: Work, needed: Work, ticks: Int = 0 }
+
+// The README's formula.
+fn Model.work_for(self, rows: Int) -> Work {
+  var steps = @waiting_count + @limits.slots, width = 1
+  while width < rows {
+    steps += rows
+    width *= 2
+  }
+
+  Work { steps, ticks: (steps + @limits.allowance - 1) / @limits.allowance }
+}
+
+fn Model.next_round(self) -> Work {
+  @work_for(min(@settled_size + @waiting_count, @limits.slots))
+}
 
 fn Model.refusal(self, slot: Size) -> Refusal? {
   if slot >= @limits.slots { return :no_such_slot }
@@ -30,8 +48,9 @@ fn Model.submit(edit self, edit table: TestTable, slot: Size, row: Row<Int, Int>
   }
 
   table.submit(change)
-  if @must_wait() { @waiting_count += 1 }
   if row is some(added) { @latest[slot] = added } else { _ = @latest.swap_remove(slot) }
+  if @must_wait() { @waiting_count += 1 } else { @settled_size = @latest.size }
+  @has_new_changes = true
 }
 
 fn Model.start(edit self, edit table: TestTable) {
@@ -43,8 +62,12 @@ fn Model.start(edit self, edit table: TestTable) {
   forecast = table.next_round()
   announced = table.start()
   expect announced == forecast and announced.ticks <= @limits.worst_case().ticks
-  @round = Round { answer: @latest.values().sorted_by(row => (row.key, row.slot)), announced }
+  expect announced == @next_round()
+  answer = @latest.values().sorted_by(row => (row.key, row.slot))
+  @round = Round { answer, announced, needed: @work_for(answer.size) }
   @waiting_count = 0
+  @settled_size = answer.size
+  @has_new_changes = false
 }
 
 fn Model.tick(edit self, edit table: TestTable) {
@@ -62,6 +85,7 @@ fn Model.tick(edit self, edit table: TestTable) {
   expect table.progress.used.steps <= round.announced.steps
   expect 1 <= steps <= @limits.allowance and (status == :finished or steps == @limits.allowance)
   if status == :finished {
+    expect table.progress.used == round.needed
     @visible = round.answer
     @round = none
   }
@@ -85,6 +109,10 @@ fn Model.call(edit self, edit table: TestTable, call: Call, value: Int) {
 fn Model.expect_same(self, table: TestTable) {
   expect table.rows() == @visible and table.waiting_count() == @waiting_count
   expect table.progress.is_running == (@round is not none)
+  expect table.is_round_due() == (@has_new_changes and @round is none)
+
+  // During a round, the forecast may allow for rows that the round turns out not to add.
+  expect @next_round().steps <= table.next_round().steps <= @limits.worst_case().steps
 }
 
 // Runs rounds until none is due, and expects readers to see every change that was accepted.

@@ -60,6 +60,25 @@ test "a key can have several parts, and a value needn't have an order" {
   expect table.rows().map(row => row.value) == [2.5, 1.5, 0.5]
 }
 
+data Stamp { day: i8, path: [u8; 2] }
+
+Stamp is Ordered
+
+test "a key can be an ordered record, or hold an array" {
+  stamps = [
+    Stamp { day: 1, path: [0, 255] },
+    Stamp { day: 1, path: [1, 0] },
+    Stamp { day: -128, path: [9, 9] },
+    Stamp { day: 1, path: [0, 255] },
+  ]
+  limits = Limits { slots: 4, waiting: 0, allowance: each(1, 100) }
+  var table = Table.new(limits, blank: Row { slot: 0, key: stamps[0], value: () })
+  for slot, key in stamps { table.submit(:put(Row { slot, key, value: () })) }
+  _ = table.start()
+  while table.tick() == :working {}
+  expect table.rows().map(row => row.slot) == [2, 0, 3, 1]
+}
+
 test "a row that equals the blank is seen once it's put, and not before" {
   zeros = Row { slot: 0, key: 0, value: 0 }
   var table = Table.new(Limits { slots: 1, waiting: 0, allowance: 1 }, blank: zeros)
