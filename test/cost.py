@@ -17,13 +17,6 @@ from pathlib import Path
 CALL_OVERHEAD = 200
 STEP_OVERHEAD = 80
 
-# One copy of the first, or one comparison of the second, costs far more than the overhead. These
-# aren't in tests/cost.tests, where the package would be proved again for each of them.
-WIDE_ROWS = """
-fn wide_value(slot: Size, key: Int) -> Row<Int, [Int; 2000]> { Row { slot, key, value: [0; 2000] } }
-fn wide_key(slot: Size, key: Int) -> Row<([Int; 500], Int), ()> { Row { slot, key: ([0; 500], key), value: () } }
-"""
-
 EVERY_CALL = "Call.all"
 TICK = "[Call.nothing, :compare_rows, :copy_row, :tick]"
 
@@ -32,7 +25,7 @@ def measure(plan, row, stages, calls):
     """Returns {stage: {call: (work, steps, changes)}}, without the work of reaching the stage."""
     line = f"plan = {plan}; call_at(plan, {row}, each({stages}(plan)), each({calls}))"
     command = ["stet", "eval", "tests/cost.tests", "--cost", "--json", "--for", "5m"]
-    printed = subprocess.run(command, input=WIDE_ROWS + line, text=True, stdout=subprocess.PIPE)
+    printed = subprocess.run(command, input=line, text=True, stdout=subprocess.PIPE)
     report = json.loads(printed.stdout)["lines"][-1]
     cases = report["cases"]
     if not cases or not report["is_complete"] or any(c["ending"] != "finished" for c in cases):

@@ -34,6 +34,15 @@ type Call =
 
 pub fn small_row(slot: Size, key: Int) -> Row<Int, Int> { Row { slot, key, value: 0 } }
 
+// One copy of the first, or one comparison of the second, costs far more than the rest of a step.
+pub fn wide_value(slot: Size, key: Int) -> Row<Int, [Int; 2000]> {
+  Row { slot, key, value: [0; 2000] }
+}
+
+pub fn wide_key(slot: Size, key: Int) -> Row<([Int; 500], Int), ()> {
+  Row { slot, key: ([0; 500], key), value: () }
+}
+
 pub fn every_stage(plan: Plan) -> List<Stage> {
   with_ticks(List.filled_by(plan.limits.worst_case().ticks + 1, ticks => ticks))
 }
