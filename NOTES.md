@@ -1,7 +1,7 @@
 # Notes
 
 ## Open questions about the spec
-None.
+- Does rule 6 cover printing a refusal? `"{refusal}"` allocates, since Stet's `Shown` has to return a new text. It's taken to be the caller's own work, like any other text that they build. Being refused, and matching on the reason, allocate nothing.
 
 ## Rules that must always hold
 1. No tick does more work than I allowed.
@@ -17,6 +17,7 @@ None.
 - A put replaces the row in its slot. Removing from an empty slot is accepted and does nothing.
 - Every waiting change takes a place in the list, even if a later one is for the same slot.
 - A round starts only when the caller says so, and can't be canceled. One may be started with no new changes.
+- Only `Table.new` does work that grows with the table. A tick's grows with its steps, and every other call's is fixed.
 - Every tick of a round but the last takes its whole allowance.
 - Readers see no rows until the first round has finished.
 - Between rounds, `progress` keeps the last round's figures, and `percent()` is 100.
