@@ -24,3 +24,51 @@ check_release() {
 
 sed -n '/^```stet$/,/^```$/{/^```/!p;}' "$package/README.md" |
   check_release "no round takes over 17 ticks" "this one takes up to 3" "[10, 30]"
+
+# The strictest caller makes every public call, with types that nothing in this folder uses.
+check_release "3 is refused" "[2, 0]" "3 is refused" "[0, 2]" <<'END'
+must not panic
+must terminate
+must be proved
+
+import flight/ticksort { Change, Limits, Row, Table }
+
+data Deadline { is_routine: Bool, day: i16, code: [Char; 2] }
+
+Deadline is Ordered
+
+type Reading = missing | volts(F32) | counts(u64, u64)
+
+// Returns whether the change was refused.
+fn frame<K: Plain + Ordered + Key, V: Plain>(
+  edit table: Table<K, V>,
+  change: Change<K, V>,
+) -> Bool {
+  claim never allocates
+  claim never frees
+
+  _ = (table.rows().size, table.waiting_count(), table.next_round(), table.progress.percent())
+  _ = (table.limits.worst_case(), table.limits.work_for(rows: 1, changes: 1), change.slot())
+  table.submit(change) catch _ { return true }
+  if table.is_round_due() { _ = table.start() catch _ {} }
+  _ = table.tick()
+  false
+}
+
+fn fly<K: Plain + Ordered + Key, V: Plain>(first: K, second: K, value: V) {
+  blank = Row { slot: 0, key: first, value }
+  var table = Table.new(Limits { slots: 3, waiting: 30, allowance: 2 }, blank)
+  for slot, key in [first, first, second, second] {
+    if frame(edit table, :put(Row { slot, key, value })) { Console.print("{slot} is refused") }
+  }
+
+  for _ in 0..20 { _ = frame(edit table, :remove(1)) }
+  Console.print("{table.rows().map(row => row.slot)}")
+}
+
+fn main() {
+  routine = Deadline { is_routine: true, day: -1, code: ['a', 'b'] }
+  fly(routine, Deadline { ..routine, is_routine: false }, Reading.volts(0.5))
+  fly(u64(0), u64.max_value(), ())
+}
+END
