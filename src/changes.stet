@@ -18,8 +18,10 @@ pub spec fn ChangeList.pending(self) -> [Change<K, V>] { @changes[@applied..@end
 
 pub spec fn ChangeList.is_partly_applied(self) -> Bool { @applied > 0 }
 
+// A `proved require` uses this, so it mustn't call ordinary code such as `Change.slot`.
+// test/importer.sh checks that.
 pub spec fn ChangeList.fits(self, slot_count: Int) -> Bool {
-  every at in @applied..@end { @changes[at].slot() < slot_count }
+  every at in @applied..@end { @changes[at].fits(slot_count) }
 }
 
 // What the slots hold after these changes have been made in order.

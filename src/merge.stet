@@ -68,6 +68,9 @@ pub spec fn Merge.is_on_track<K: Plain + Ordered + Key, V: Plain>(
 }
 
 // Takes as many steps as are allowed and needed, and returns how many that was.
+//
+// `is_on_track` can't be a `proved require`, since it compares keys. An importer's release would
+// only prove it for calls that return, and would then refuse the package's guards.
 pub inline fn Merge.advance<K: Plain + Ordered + Key, V: Plain>(
   edit self,
   from: [Row<K, V>],
@@ -75,9 +78,10 @@ pub inline fn Merge.advance<K: Plain + Ordered + Key, V: Plain>(
   allowance: Size,
 ) -> Size {
   require @end <= from.size, @end <= to.size
-  proved require @is_on_track(from, to)
-  claim @is_on_track(from, to) and identical(to[..@start], (old to)[..@start])
-  claim if @steps_left() == 0 { identical(to[@start..@end], @answer(from)) }
+  spec was_on_track = (old self).is_on_track(from, old to)
+  claim if was_on_track { @is_on_track(from, to) }
+  claim if was_on_track and @steps_left() == 0 { identical(to[@start..@end], @answer(from)) }
+  claim identical(to[..@start], (old to)[..@start])
   claim result == min(allowance, (old self).steps_left())
   claim @steps_left() == (old self).steps_left() - result
   claim @start == old @start and @middle == old @middle and @end == old @end
@@ -104,9 +108,11 @@ inline fn Merge.merge_both_ends<K: Plain + Ordered + Key, V: Plain>(
   edit to: [Row<K, V>],
   count: Size,
 ) {
-  proved require @is_on_track(from, to)
-  proved require count <= @shortest_run(), 2 * count <= @steps_left()
-  claim @is_on_track(from, to) and identical(to[..@start], (old to)[..@start])
+  require @end <= from.size, @end <= to.size
+  require count <= @shortest_run(), 2 * count <= @steps_left()
+  spec was_on_track = (old self).is_on_track(from, old to)
+  claim if was_on_track { @is_on_track(from, to) }
+  claim identical(to[..@start], (old to)[..@start])
   claim @front() == (old self).front() + count and @back() == (old self).back() - count
   claim Row.is_before.calls.size <= 2 * count and Row.move_to.calls.size == 2 * count
 
@@ -118,21 +124,29 @@ inline fn Merge.merge_both_ends<K: Plain + Ordered + Key, V: Plain>(
     invariant left_end + right_end == @left_end + @right_end - taken
 
     // At each end, what's been written and the merge of what hasn't been read make the answer.
-    invariant identical(
-      @answer(from),
-      to[@start..front + taken] + merged(from[left..@middle], from[right..@end]),
-    )
-    invariant identical(
-      @answer(from),
-      merged(from[@start..left_end], from[@middle..right_end]) + to[back - taken..@end],
-    )
+    invariant if was_on_track {
+      identical(
+        @answer(from),
+        to[@start..front + taken] + merged(from[left..@middle], from[right..@end]),
+      )
+    }
+
+    invariant if was_on_track {
+      identical(
+        @answer(from),
+        merged(from[@start..left_end], from[@middle..right_end]) + to[back - taken..@end],
+      )
+    }
 
     is_right_first = from[right].is_before(from[left])
     from[if is_right_first { right } else { left }].move_to(edit to[front + taken])
     right += Int(is_right_first)
     left += Int(not is_right_first)
 
-    proof merging_from_the_back(from[@start..left_end], from[@middle..right_end])
+    proof if was_on_track {
+      merging_from_the_back(from[@start..left_end], from[@middle..right_end])
+    }
+
     is_left_last = from[right_end - 1].is_before(from[left_end - 1])
     from[if is_left_last { left_end - 1 } else { right_end - 1 }].move_to(edit to[back - 1 - taken])
     left_end -= Int(is_left_last)
@@ -149,8 +163,10 @@ inline fn Merge.merge_front<K: Plain + Ordered + Key, V: Plain>(
   edit to: [Row<K, V>],
   count: Size,
 ) {
-  proved require @is_on_track(from, to), count <= @steps_left()
-  claim @is_on_track(from, to) and identical(to[..@start], (old to)[..@start])
+  require @end <= from.size, @end <= to.size, count <= @steps_left()
+  spec was_on_track = (old self).is_on_track(from, old to)
+  claim if was_on_track { @is_on_track(from, to) }
+  claim identical(to[..@start], (old to)[..@start])
   claim @front() == (old self).front() + count
   claim Row.is_before.calls.size <= count and Row.move_to.calls.size == count
 
@@ -160,10 +176,12 @@ inline fn Merge.merge_front<K: Plain + Ordered + Key, V: Plain>(
     invariant Row.is_before.calls.size <= taken and Row.move_to.calls.size == taken
 
     // What's been written, followed by the merge of what hasn't been read, is the answer.
-    invariant identical(
-      @answer(from),
-      to[@start..front + taken] + merged(from[left..@middle], from[right..@end]),
-    )
+    invariant if was_on_track {
+      identical(
+        @answer(from),
+        to[@start..front + taken] + merged(from[left..@middle], from[right..@end]),
+      )
+    }
 
     is_right_first = left == @middle or (right < @end and from[right].is_before(from[left]))
     from[if is_right_first { right } else { left }].move_to(edit to[front + taken])

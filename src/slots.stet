@@ -14,6 +14,14 @@ pub fn Change.slot(self) -> Size {
   }
 }
 
+// Whether a table with this many slots has the change's slot.
+pub spec fn Change.fits(self, slot_count: Int) -> Bool {
+  match self {
+    :put(row) => row.slot < slot_count
+    :remove(slot) => slot < slot_count
+  }
+}
+
 // What the slots hold after a change.
 pub spec fn Change.made_to(self, slots: [Row<K, V>?]) -> [Row<K, V>?] {
   claim result.size == slots.size
