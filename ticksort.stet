@@ -150,8 +150,8 @@ pub fn Table.submit(edit self, change: Change<K, V>) fails Refusal {
   // A change is refused only for these reasons, and then nothing happens.
   spec must_wait = old @progress.is_running or (old self).waiting_count() > 0
   spec has_no_room = must_wait and (old self).waiting_count() == old @limits.waiting
-  claim (fails :no_such_slot) == (change.slot() >= @limits.slots)
-  claim (fails :waiting_list_is_full) == (change.slot() < @limits.slots and has_no_room)
+  claim (fails :no_such_slot) == not change.fits(@limits.slots)
+  claim (fails :waiting_list_is_full) == (change.fits(@limits.slots) and has_no_room)
   claim never fails :round_is_running
   claim if fails { identical(self, old self) }
 
