@@ -167,7 +167,7 @@ pub fn Table.submit(edit self, change: Change<K, V>) fails Refusal {
 
   // It does no more than one step's work.
   claim row.Row.is_before.calls.size == 0 and row.Row.move_to.calls.size == 0
-  claim Slots.apply.calls.size <= 1
+  claim Slots.apply.calls.size + ChangeList.push.calls.size <= 1
   claim never uses Slots.look_at
   claim terminates
   claim never panics
@@ -231,6 +231,7 @@ pub fn Table.start(edit self) -> Work fails Refusal {
   // It takes no steps.
   claim row.Row.is_before.calls.size + row.Row.move_to.calls.size + Slots.apply.calls.size == 0
   claim never uses Slots.look_at
+  claim never uses ChangeList.push
   claim terminates
   claim never panics
   claim never allocates
@@ -272,6 +273,7 @@ pub fn Table.tick(edit self) -> Status {
   claim row.Row.is_before.calls.size <= @progress.used.steps - old @progress.used.steps
   claim row.Row.move_to.calls.size + Slots.apply.calls.size
     <= @progress.used.steps - old @progress.used.steps
+  claim never uses ChangeList.push
   claim Slots.look_at.calls.size <= 1
   claim every Slots.look_at(_, from, to) returned _ {
     to - from <= @progress.used.steps - old @progress.used.steps
