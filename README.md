@@ -56,7 +56,7 @@ When `Table.new` returns, all the memory that the table will ever use is residen
 
 ## What's proved
 - **No tick takes more steps than its allowance,** and it makes no more comparisons, moves or looks at slots than it takes steps. Once the table is made, the only other call that does any of those is `submit`, which makes at most one move. A round ends by trading two buffers. *This counts calls of the four functions that do those jobs: `Row.is_before`, `Row.move_to`, `Slots.apply` and `Slots.look_at`. That no loop or copy goes around them is only tested.*
-- **No round exceeds its announced steps or ticks,** and no announcement exceeds `worst_case()`. After the announced number of ticks the round has finished, whatever changes arrived meanwhile (proved.stet). `start`, `worst_case` and `work_for` give just what the formula above does, and `percent()` is the share of the announced steps that's been used, rounded down.
+- **No round exceeds its announced steps or ticks,** and no announcement exceeds `worst_case()`. After the announced number of ticks the round has finished, whatever changes arrived meanwhile (proved.stet). `next_round()` is never too low for the changes accepted so far, even during a round. `start`, `worst_case` and `work_for` give just what the formula above does, and `percent()` is the share of the announced steps that's been used, rounded down.
 - **Readers never see a half-sorted table.** `rows()` is always in order, and changes only on the tick that finishes a round. It then has exactly the rows that the changes accepted before that round's start add up to.
 - **A change is refused openly or never lost.** It's refused only if its slot doesn't exist, or it has to wait and the list is full, and then nothing changes. Only a change that has to wait takes a place in the list. Accepted changes take effect in order. If no round is running or due, readers see the result of them all. No round is due in a new table, or after a round during which no change was offered.
 - **Every call in the table above ends, and none panics or recurses.** Apart from `Table.new`, which can run out of memory, none allocates or frees. *Printing a `Refusal` does allocate, as making any text does, so match on its case where that matters.*
@@ -66,7 +66,6 @@ The proofs cover tables of every size. They're checked for the types that this p
 ## What's only tested
 - That a call does no work but its steps and a fixed overhead. test/cost.py counts all that each call does, with `stet eval --cost`, at every tick of small tables and at each change of phase in one of 8,193 slots. It uses wide rows to catch a single copy or comparison too many, and allows a change two copies, since a put's row goes by way of the stack. It counts unoptimized code, and needs Python 3. It also fails if a new public call is missing from it or from proved.stet.
 - That a round takes no fewer steps than the formula says, so that the worst case is really reached.
-- That `next_round()`, if it's asked during a round, allows for all that the next one needs.
 - That memory doesn't grow once the table is made. The proofs only rule out allocating, so test/memory.sh measures the process on Linux, for tables of a million slots, for rows of 1.5 MB, and for drawn limits, blanks and kinds of row.
 - That the blank row changes no figure that a later call gives.
 - The package as a whole is also compared with a plain model (tests/model.tests), and run on a million rows (test/million_rows.stet).

@@ -200,14 +200,17 @@ pub fn Table.is_round_due(self) -> Bool {
 pub fn Table.next_round(self) -> Work {
   claim result.steps <= @limits.worst_case().steps and result.ticks <= @limits.worst_case().ticks
 
-  // It overstates the work only by supposing that each waiting change adds a row.
-  claim if not @progress.is_running {
-    most_rows = min(rows_in(@snapshot()).size + @waiting_count(), @limits.slots)
-    result == @limits.work_for(most_rows, @waiting_count())
-  }
+  // Between rounds, it overstates the work only by supposing that each waiting change adds a row.
+  // During one, it's no less than it will be once that round has finished.
+  spec most_rows = min(rows_in(@snapshot()).size + @waiting_count(), @limits.slots)
+  spec between_rounds = @limits.work_for(most_rows, @waiting_count())
+  claim if not @progress.is_running { result == between_rounds }
+  claim result.steps >= between_rounds.steps and result.ticks >= between_rounds.ticks
 
   // Any change that hasn't been applied yet may add a row.
   rows = min(@slots.filled + @round_changes.size() + @waiting.size(), @limits.slots)
+  proof changes.each_change_adds_at_most_a_row(@slots.contents(), @round_changes.pending())
+  proof more_rows_take_more_steps(1, most_rows, rows)
   proof more_rows_take_more_steps(1, rows, @limits.slots)
   @limits.work_for(rows, changes: @waiting.size())
 }

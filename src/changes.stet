@@ -1,7 +1,7 @@
 // A bounded list of changes that is filled, and then applied from its oldest change to its newest.
 
 import ./memory { resident_list }
-import ./row { Row }
+import ./row { Row, rows_in }
 import ./slots { Change, Slots }
 
 // The changes that haven't been applied are those in applied..end.
@@ -48,6 +48,18 @@ pub proof fn newest_change_is_last<K: Plain + Ordered + Key, V: Plain>(
 
   if changes.size > 0 {
     newest_change_is_last(changes[0].made_to(slots), changes[1..], newest)
+  }
+}
+
+pub proof fn each_change_adds_at_most_a_row<K: Plain + Ordered + Key, V: Plain>(
+  slots: [Row<K, V>?],
+  changes: [Change<K, V>],
+) {
+  decreases changes.size
+  claim rows_in(after_changes(slots, changes)).size <= rows_in(slots).size + changes.size
+
+  if changes.size > 0 {
+    each_change_adds_at_most_a_row(changes[0].made_to(slots), changes[1..])
   }
 }
 
