@@ -118,7 +118,7 @@ spec fn Table.most_steps_left(self) -> Int {
 // Makes an empty table, with all the memory that it will ever use already resident. `blank` is any
 // row. It only fills the unused memory, and makes no difference to any later call.
 pub fn Table.new(limits: Limits, blank: Row<K, V>) -> Table<K, V> {
-  claim result.limits == limits and result.rows().is_empty() and not result.progress.is_running
+  claim result.limits == limits and result.rows().is_empty() and result.progress == Progress {}
   claim every slot in result.latest() { slot is none }
   claim result.waiting_count() == 0 and not result.is_round_due()
   claim terminates
