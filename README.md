@@ -24,6 +24,8 @@ fn main() {
 
 demo/main.stet is a longer example, in which changes arrive during a round, and one is refused and offered again.
 
+Your program may say `must not panic` and `must terminate`. Its first release proves that the package can't panic with your own types of key and value, which takes some seconds.
+
 ## Using it
 A table has numbered *slots*, each empty or holding one row with a key and a value. Both are of fixed size and own no memory. A key can be an integer, or a tuple, array or ordered record of them, but not a float. A *round* turns the table as it was at `start` into a finished order, by rising key and then by rising slot.
 
@@ -47,7 +49,9 @@ A *step* is at most one comparison and one move of a row. Whatever the keys are,
 
 steps: one to apply each waiting change, one to look at each slot, and one for each row in each merge pass. The announced total assumes that every waiting change adds a row, so a round may finish early.
 
-The whole waiting list is free again as soon as a round starts. Between rounds, a change only waits if others are waiting, so a new table can be filled at once. A table has one owner, and does no locking.
+The whole waiting list is free again as soon as a round starts. Between rounds, a change only waits if others are waiting, so a new table can be filled at once. A table does no locking.
+
+**Keep a table in one place, and pass it with `edit`.** If you store it somewhere else, as in `Craft { table }`, and then use `table` again, Stet copies all of it without a warning. That allocates and takes time, and a change to one copy never reaches the other. `claim never allocates` on your own function catches it.
 
 ## Memory
 When `Table.new` returns, all the memory that the table will ever use is resident. No later call brings in more, whatever the limits, the blank row and the kinds of key and value are.
@@ -55,19 +59,20 @@ When `Table.new` returns, all the memory that the table will ever use is residen
 **Holding that memory resident afterwards, against swapping, is the host's job,** as with `mlockall` on Linux. So are the program's code and its stack. A put needs about one row of stack, and `Table.new` brings in that much below the place that it's called from.
 
 ## What's proved
-- **No tick takes more steps than its allowance,** and it makes no more comparisons, moves or looks at slots than it takes steps. Once the table is made, the only other call that does any of those is `submit`, which makes at most one move. A round ends by trading two buffers. *This counts calls of the four functions that do those jobs: `Row.is_before`, `Row.move_to`, `Slots.apply` and `Slots.look_at`. That no loop or copy goes around them is only tested.*
+- **No tick takes more steps than its allowance,** and it makes no more comparisons, moves or looks at slots than it takes steps. Once the table is made, the only other call that does any of those is `submit`, which makes at most one move, into a slot or the waiting list. A round ends by trading two buffers. *This counts calls of the five functions that do those jobs: `Row.is_before`, `Row.move_to`, `Slots.apply`, `Slots.look_at` and `ChangeList.push`. That no loop or copy goes around them is only tested.*
 - **No round exceeds its announced steps or ticks,** and no announcement exceeds `worst_case()`. After the announced number of ticks the round has finished, whatever changes arrived meanwhile (proved.stet). `next_round()` is never too low for the changes accepted so far, even during a round. `start`, `worst_case` and `work_for` give just what the formula above does, and `percent()` is the share of the announced steps that's been used, rounded down.
 - **Readers never see a half-sorted table.** `rows()` is always in order, and changes only on the tick that finishes a round. It then has exactly the rows that the changes accepted before that round's start add up to.
 - **A change is refused openly or never lost.** It's refused only if its slot doesn't exist, or it has to wait and the list is full, and then nothing changes. Only a change that has to wait takes a place in the list. Accepted changes take effect in order. If no round is running or due, readers see the result of them all. No round is due in a new table, or after a round during which no change was offered.
-- **Every call in the table above ends, and none panics or recurses.** Apart from `Table.new`, which can run out of memory, none allocates or frees. *Printing a `Refusal` does allocate, as making any text does, so match on its case where that matters.*
+- **Every call in the table above ends, and none panics or recurses.** Apart from `Table.new`, which can run out of memory, none allocates or frees. *Printing a `Refusal` does allocate, as making any text does, so match on its case or use its `name` where that matters.*
 
 The proofs cover tables of every size. They're checked for the types that this project's programs use, which include `Int` and `(u8, Int)` keys. The claims on the work and memory of the calls that only read are in proved.stet, and are checked for `(u8, Int)` keys alone. The package checks none of these rules at run time. Your own code may check that a number that it puts in a `Limits` or a slot is in range, and panic if it isn't.
 
 ## What's only tested
-- That a call does no work but its steps and a fixed overhead. test/cost.py counts all that each call does, with `stet eval --cost`, at every tick of small tables and at each change of phase in one of 8,193 slots. It uses wide rows to catch a single copy or comparison too many, and allows a change two copies, since a put's row goes by way of the stack. It counts unoptimized code, and needs Python 3. It also fails if a new public call is missing from it or from proved.stet.
+- That a call does no work but its steps and a fixed overhead. test/cost.py counts all that each call does, with `stet eval --cost`, at every tick of small tables and at each change of phase in one of 8,193 slots. It uses wide rows to catch a single copy or comparison too many, and allows a change two copies, since a put's row goes by way of the stack. It counts unoptimized code, and needs Python 3. It also fails if a new public call is missing from it, proved.stet or test/importer.sh.
 - That a round takes no fewer steps than the formula says, so that the worst case is really reached.
 - That memory doesn't grow once the table is made. The proofs only rule out allocating, so test/memory.sh measures the process on Linux, for tables of a million slots, for rows of 1.5 MB, and for drawn limits, blanks and kinds of row.
 - That the blank row changes no figure that a later call gives.
+- That another project can add the package and be released. test/importer.sh releases the example above, and a program with types of its own under `must not panic` and `must terminate`.
 - The package as a whole is also compared with a plain model (tests/model.tests), and run on a million rows (test/million_rows.stet).
 
 ## Speed

@@ -26,7 +26,7 @@ sed -n '/^```stet$/,/^```$/{/^```/!p;}' "$package/README.md" |
   check_release "no round takes over 17 ticks" "this one takes up to 3" "[10, 30]"
 
 # The strictest caller makes every public call, with types that nothing in this folder uses.
-check_release "3 is refused" "[2, 0]" "3 is refused" "[0, 2]" <<'END'
+check_release no_such_slot "[2, 0]" no_such_slot "[0, 2]" <<'END'
 must not panic
 must terminate
 must be proved
@@ -39,27 +39,28 @@ Deadline is Ordered
 
 type Reading = missing | volts(F32) | counts(u64, u64)
 
-// Returns whether the change was refused.
+// Returns why the change was refused, if it was.
 fn frame<K: Plain + Ordered + Key, V: Plain>(
   edit table: Table<K, V>,
   change: Change<K, V>,
-) -> Bool {
+) -> Str? {
+  from constants
   claim never allocates
   claim never frees
 
   _ = (table.rows().size, table.waiting_count(), table.next_round(), table.progress.percent())
   _ = (table.limits.worst_case(), table.limits.work_for(rows: 1, changes: 1), change.slot())
-  table.submit(change) catch _ { return true }
+  table.submit(change) catch refusal { return refusal.name }
   if table.is_round_due() { _ = table.start() catch _ {} }
   _ = table.tick()
-  false
+  none
 }
 
 fn fly<K: Plain + Ordered + Key, V: Plain>(first: K, second: K, value: V) {
   blank = Row { slot: 0, key: first, value }
   var table = Table.new(Limits { slots: 3, waiting: 30, allowance: 2 }, blank)
   for slot, key in [first, first, second, second] {
-    if frame(edit table, :put(Row { slot, key, value })) { Console.print("{slot} is refused") }
+    if frame(edit table, :put(Row { slot, key, value })) is some(why) { Console.print(why) }
   }
 
   for _ in 0..20 { _ = frame(edit table, :remove(1)) }
