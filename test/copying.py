@@ -1,6 +1,7 @@
 #!/usr/bin/env python3
 """Checks that a program that copies a table doesn't compile, in a project that adds the package."""
 
+import itertools
 import re
 import subprocess
 import sys
@@ -8,12 +9,16 @@ import tempfile
 from pathlib import Path
 
 # What stet reports where it would have had to copy. Any other error is a slip in this file.
-COPY_ERRORS = {"use-after-move", "borrow-conflict"}
+COPY_ERRORS = {"use-after-move", "borrow-conflict", "move-borrowed", "take-needed", "unmet-trait"}
 
 DECLARATIONS = """\
-import flight/ticksort { Limits, Row, Table }
+import flight/ticksort { Change, Limits, Progress, Row, Table, Work }
 
 type Craft { table: Table<Int, Int> }
+type Record<T: Owned> { held: T }
+type Variant<T: Owned> = empty | holding(T)
+
+fn need_copy<T: Copy>(_value: T) {}
 """
 
 MAKE_TABLE = [
@@ -34,9 +39,47 @@ SLIPS = [
     ],
 ]
 
+# Every way is tried on every holder. `T` is what's held, and `H` is its holder.
+HOLDERS = [
+    "T",
+    "T?",
+    "(Int, T)",
+    "[T; 2]",
+    "Record<T>",
+    "Variant<T>",
+    "List<T>",
+    "Box<T>",
+    "Map<Int, T>",
+    "List<Record<T?>>",
+]
+WAYS = [
+    # Stored, and then used again.
+    ("(take held: H) -> (H, H)", ["var first = held", "(first, held)"]),
+    # Stored by a function that only borrows it.
+    ("(held: H) -> H", ["held"]),
+    # Used after its place has changed.
+    ("(edit held: H, take other: H) -> H", ["before = held", "held = other", "before"]),
+    # Copied on purpose.
+    ("(held: H) -> H", ["copy held"]),
+    # Given to generic code that may copy it, such as `List.filled`.
+    ("(held: H)", ["need_copy(held)"]),
+]
+
+TABLES = ["Table<Int, Int>", "Table<(u8, Int), ()>"]
+ORDINARY = ["Row<Int, Int>", "List<Row<Int, Int>>", "Change<Int, Int>", "Limits", "Work", "Progress"]
+
 
 def function(signature, lines):
     return f"\nfn {signature} {{\n" + "".join(f"  {line}\n" for line in lines) + "}\n"
+
+
+def copies_of(types):
+    """Returns a function for each way to copy each holder of these types."""
+    cases = itertools.product(types, HOLDERS, WAYS)
+    return [
+        function(f"copy_{n}" + signature.replace("H", holder.replace("T", held)), lines)
+        for n, (held, holder, (signature, lines)) in enumerate(cases)
+    ]
 
 
 def check(app, code):
@@ -59,7 +102,14 @@ with tempfile.TemporaryDirectory() as folder:
     subprocess.run(["stet", "new", app, "tool", "empty"], check=True)
     subprocess.run(["stet", "add", Path.cwd(), "flight/ticksort"], cwd=app, check=True)
 
+    # The same code compiles for the package's other types, so only the table can be at fault.
+    empty_main = function("main()", [])
+    checked = check(app, "".join(copies_of(ORDINARY)) + empty_main)
+    if checked.returncode != 0:
+        sys.exit(f"failed: only a table should refuse to be copied\n{checked.stderr}")
+
     programs = [function("main()", MAKE_TABLE + slip) for slip in SLIPS]
+    programs += [code + empty_main for code in copies_of(TABLES)]
     refused = sum(is_refused(app, program) for program in programs)
     if refused < len(programs):
         sys.exit(f"failed: only {refused} of {len(programs)} copies were refused")
