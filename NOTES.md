@@ -1,7 +1,6 @@
 # Notes
 
 ## Open questions about the spec
-- Should copying a table be an error? Today it's an ordinary value, so a caller can keep a snapshot. But `craft = Craft { table }` followed by `table.submit(change)` also copies it, with no warning, and `craft` never sees that change. That's taken to be the caller's own doing, outside rules 5 and 6. Declaring `Table` as a `unique type` would stop it from compiling, and would rule out snapshots too.
 - Does rule 6 cover printing a refusal? `"{refusal}"` allocates, since Stet's `Shown` has to return a new text. It's taken to be the caller's own work, like any other text that they build. Being refused, matching on the reason and reading its `name` allocate nothing.
 
 ## Rules that must always hold
@@ -14,6 +13,8 @@
 7. Once my table is made, using it never makes its memory grow.
 8. The blank row that I choose makes no difference to any later call.
 9. I can add the package to my project and release it, even under `must not panic` and `must terminate`.
+10. My program can't copy a table, or anything that holds one. If it tries, it doesn't compile.
+11. Moving a table loses no row, waiting change or progress, and takes no new memory.
 
 ## Other rules
 - A put replaces the row in its slot. Removing from an empty slot is accepted and does nothing.

@@ -51,7 +51,7 @@ steps: one to apply each waiting change, one to look at each slot, and one for e
 
 The whole waiting list is free again as soon as a round starts. Between rounds, a change only waits if others are waiting, so a new table can be filled at once. A table does no locking.
 
-**Keep a table in one place, and pass it with `edit`.** If you store it somewhere else, as in `Craft { table }`, and then use `table` again, Stet copies all of it without a warning. That allocates and takes time, and a change to one copy never reaches the other. `claim never allocates` on your own function catches it.
+**A table can't be copied, and nor can a record, a list or anything else that holds one.** A program that tries doesn't compile. Storing a table, as in `var craft = Craft { table }`, moves it, so from then on you have to use `craft.table`. Two tables can't be compared either. Rows, changes, `Limits`, `Work` and `Progress` are ordinary values.
 
 ## Memory
 When `Table.new` returns, all the memory that the table will ever use is resident. No later call brings in more, whatever the limits, the blank row and the kinds of key and value are.
@@ -72,6 +72,7 @@ The proofs cover tables of every size. They're checked for the types that this p
 - That a round takes no fewer steps than the formula says, so that the worst case is really reached.
 - That memory doesn't grow once the table is made. The proofs only rule out allocating, so test/memory.sh measures the process on Linux, for tables of a million slots, for rows of 1.5 MB, and for drawn limits, blanks and kinds of row.
 - That the blank row changes no figure that a later call gives.
+- That a table can't be copied. The compiler enforces that for every program, since `Table` is a `unique type`. test/copying.py fails if it stops doing so, for any of five ways to copy and ten kinds of holder.
 - That another project can add the package and be released. test/importer.sh releases the example above, and a program with types of its own under `must not panic` and `must terminate`.
 - The package as a whole is also compared with a plain model (tests/model.tests), and run on a million rows (test/million_rows.stet).
 

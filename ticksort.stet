@@ -40,7 +40,8 @@ Refusal is Shown {
   }
 }
 
-pub type Table<K: Plain + Ordered + Key, V: Plain> {
+// A table can be moved but not copied, since a copy would allocate, stall and miss later changes.
+pub unique type Table<K: Plain + Ordered + Key, V: Plain> {
   pub readonly limits: Limits,
   pub readonly progress: Progress,
   // Whether a change has been accepted since the last round started.
