@@ -53,6 +53,8 @@ The whole waiting list is free again as soon as a round starts. Between rounds, 
 
 **A table can't be copied, and nor can a record, a list or anything else that holds one.** A program that tries doesn't compile. Storing a table, as in `var craft = Craft { table }`, moves it, so from then on you have to use `craft.table`. Two tables can't be compared either. Rows, changes, `Limits`, `Work` and `Progress` are ordinary values.
 
+**You can move or drop a table at any time,** even in the middle of a round. Return it from a function, store it in a record or a list, or pass it on to be read or edited. A move takes no new memory, and the table goes on exactly where it was.
+
 ## Memory
 When `Table.new` returns, all the memory that the table will ever use is resident. No later call brings in more, whatever the limits, the blank row and the kinds of key and value are.
 

@@ -156,6 +156,32 @@ test "the blank row makes no difference to any call" (
   model.settle(edit table)
 }
 
+type Craft { table: TestTable }
+
+// Moves a table into a record and a list, and back out.
+fn moved(take table: TestTable) -> TestTable {
+  var fleet: List<Craft> = [Craft { table }]
+  craft = fleet.remove(0)
+  craft.table
+}
+
+test "a table that's moved after every call agrees with the model" (
+  size: Small,
+  waiting: Small,
+  pace: Small,
+  calls: List<Call>,
+) {
+  limits = Limits { slots: size + 1, waiting, allowance: pace + 1 }
+  var table = new_table(limits), model = Model { limits }
+  for value, call in calls {
+    model.call(edit table, call, value)
+    table = moved(table)
+    model.expect_same(table)
+  }
+
+  model.settle(edit table)
+}
+
 test "a long run of changes during rounds agrees with the model" {
   limits = Limits { slots: each(13, 64, 100), waiting: each(1, 20), allowance: each(3, 40) }
   var table = new_table(limits), model = Model { limits }, rng = random.new(7)

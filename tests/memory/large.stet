@@ -91,6 +91,22 @@ fn filled_late() {
   fill_and_sort_three_times(edit table, kb_when_made, mixed_row)
 }
 
+type Craft { table: Table<Int, Int> }
+
+fn moved() {
+  table = Table.new(Limits { slots, waiting: 8, allowance: 50 }, zeros)
+  kb_when_made = resident_kb()
+  var craft = Craft { table }
+  check_no_growth(kb_when_made)
+
+  row = Row { slot: 0, key: 30, value: 7 }
+  craft.table.submit(:put(row))
+  _ = craft.table.start()
+  finish(edit craft.table, Work { steps: 1_000_000, ticks: 20_000 })
+  check_no_growth(kb_when_made)
+  if craft.table.rows() != [row] { panic("the table should have just the row that was put") }
+}
+
 fn main() {
   [name] = Env.args() else panic("name one case")
   match name {
@@ -99,6 +115,7 @@ fn main() {
     "full_waiting_list" => full_waiting_list()
     "filled_late" => filled_late()
     "byte_keys" => full_table(byte_row(0), byte_row)
+    "moved" => moved()
     else => panic("there's no such case")
   }
 }
