@@ -65,14 +65,15 @@ When `Table.new` returns, all the memory that the table will ever use is residen
 - **No round exceeds its announced steps or ticks,** and no announcement exceeds `worst_case()`. After the announced number of ticks the round has finished, whatever changes arrived meanwhile (proved.stet). `next_round()` is never too low for the changes accepted so far, even during a round. `start`, `worst_case` and `work_for` give just what the formula above does, and `percent()` is the share of the announced steps that's been used, rounded down.
 - **Readers never see a half-sorted table.** `rows()` is always in order, and changes only on the tick that finishes a round. It then has exactly the rows that the changes accepted before that round's start add up to.
 - **A change is refused openly or never lost.** It's refused only if its slot doesn't exist, or it has to wait and the list is full, and then nothing changes. Only a change that has to wait takes a place in the list. Accepted changes take effect in order. If no round is running or due, readers see the result of them all. No round is due in a new table, or after a round during which no change was offered.
+- **A move changes nothing in a table, and doesn't allocate,** whatever state the table is in. *This is proved of one function in proved.stet, which moves tables into a record, into and out of a place in a list, and back to its caller. Put `claim never allocates` on your own code to have its moves checked.*
 - **Every call in the table above ends, and none panics or recurses.** Apart from `Table.new`, which can run out of memory, none allocates or frees. *Printing a `Refusal` does allocate, as making any text does, so match on its case or use its `name` where that matters.*
 
-The proofs cover tables of every size. They're checked for the types that this project's programs use, which include `Int` and `(u8, Int)` keys. The claims on the work and memory of the calls that only read are in proved.stet, and are checked for `(u8, Int)` keys alone. The package checks none of these rules at run time. Your own code may check that a number that it puts in a `Limits` or a slot is in range, and panic if it isn't.
+The proofs cover tables of every size. They're checked for the types that this project's programs use, which include `Int` and `(u8, Int)` keys. The claims on moves, and on the work and memory of the calls that only read, are in proved.stet, and are checked for `(u8, Int)` keys alone. The package checks none of these rules at run time. Your own code may check that a number that it puts in a `Limits` or a slot is in range, and panic if it isn't.
 
 ## What's only tested
 - That a call does no work but its steps and a fixed overhead. test/cost.py counts all that each call does, with `stet eval --cost`, at every tick of small tables and at each change of phase in one of 8,193 slots. It uses wide rows to catch a single copy or comparison too many, and allows a change two copies, since a put's row goes by way of the stack. It counts unoptimized code, and needs Python 3. It also fails if a new public call is missing from it, proved.stet or test/importer.sh.
 - That a round takes no fewer steps than the formula says, so that the worst case is really reached.
-- That memory doesn't grow once the table is made. The proofs only rule out allocating, so test/memory.sh measures the process on Linux, for tables of a million slots, for rows of 1.5 MB, and for drawn limits, blanks and kinds of row.
+- That memory doesn't grow once the table is made. The proofs only rule out allocating, so test/memory.sh measures the process on Linux, for tables of a million slots, for one that's moved, for rows of 1.5 MB, and for drawn limits, blanks and kinds of row.
 - That the blank row changes no figure that a later call gives.
 - That a table can't be copied. The compiler enforces that for every program, since `Table` is a `unique type`. test/copying.py fails if it stops doing so, for any of five ways to copy and ten kinds of holder.
 - That another project can add the package and be released. test/importer.sh releases the example above, and a program with types of its own under `must not panic` and `must terminate`.

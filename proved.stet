@@ -62,3 +62,16 @@ pub fn reading_takes_no_steps(
   _ = limits.work_for(rows, changes)
   _ = progress.percent()
 }
+
+type Craft { table: Table<Priority, u32> }
+
+// Moves one table into a record in a list, and another out to the caller. Either may be in the
+// middle of a round.
+pub fn moving_changes_nothing(take table: Table<Priority, u32>, edit fleet: List<Craft>) -> Craft {
+  require fleet.size > 0
+  claim identical(fleet[0].table, old table) and identical(result, (old fleet)[0])
+  claim never allocates
+  claim never frees
+
+  replace(edit fleet[0], Craft { table })
+}
