@@ -55,6 +55,29 @@ The whole waiting list is free again as soon as a round starts. Between rounds, 
 
 **You can move or drop a table at any time,** even in the middle of a round. Return it from a function, store it in a record or a list, or pass it on to be read or edited. A move takes no new memory, and the table goes on exactly where it was.
 
+To save a finished order, copy its rows into a list of your own. **That allocates,** and takes time that grows with the number of rows, outside any tick's allowance.
+
+```stet
+import flight/ticksort { Limits, Row, Table }
+
+type Craft { table: Table<Int, Char> }
+
+fn main() {
+  limits = Limits { slots: 100, waiting: 8, allowance: 50 }
+  var table = Table.new(limits, blank: Row { slot: 0, key: 0, value: ' ' })
+  table.submit(:put(Row { slot: 0, key: 30, value: 'b' }))
+  announced = table.start()
+
+  var craft = Craft { table }  // This is a move, so using `table` again wouldn't compile.
+  for _ in 0..announced.ticks { _ = craft.table.tick() }
+  saved = copy craft.table.rows()  // This allocates a list.
+
+  craft.table.submit(:remove(0))
+  for _ in 0..craft.table.start().ticks { _ = craft.table.tick() }
+  Console.print("{saved.size} saved, {craft.table.rows().size} left")  // 1 saved, 0 left
+}
+```
+
 ## Memory
 When `Table.new` returns, all the memory that the table will ever use is resident. No later call brings in more, whatever the limits, the blank row and the kinds of key and value are.
 
@@ -76,7 +99,7 @@ The proofs cover tables of every size. They're checked for the types that this p
 - That memory doesn't grow once the table is made. The proofs only rule out allocating, so test/memory.sh measures the process on Linux, for tables of a million slots, for one that's moved, for rows of 1.5 MB, and for drawn limits, blanks and kinds of row.
 - That the blank row changes no figure that a later call gives.
 - That a table can't be copied. The compiler enforces that for every program, since `Table` is a `unique type`. test/copying.py fails if it stops doing so, for any of five ways to copy and ten kinds of holder.
-- That another project can add the package and be released. test/importer.sh releases the example above, and a program with types of its own under `must not panic` and `must terminate`.
+- That another project can add the package and be released. test/importer.sh releases the first example, and a program with types of its own under `must not panic` and `must terminate`. It also runs the second example and tests/moves.tests there.
 - The package as a whole is also compared with a plain model (tests/model.tests), and run on a million rows (test/million_rows.stet).
 
 ## Speed

@@ -22,8 +22,25 @@ check_release() {
   printf '%s\n' "$@" | diff - "$folder/printed"
 }
 
-sed -n '/^```stet$/,/^```$/{/^```/!p;}' "$package/README.md" |
-  check_release "no round takes over 17 ticks" "this one takes up to 3" "[10, 30]"
+# Prints the README's example that has this number.
+example() {
+  awk -v wanted="$1" '/^```/ { inside = /stet$/ && ++seen == wanted; next } inside' \
+    "$package/README.md"
+}
+
+example 1 | check_release "no round takes over 17 ticks" "this one takes up to 3" "[10, 30]"
+
+example 2 > src/main.stet
+stet run > "$folder/printed"
+echo "1 saved, 0 left" | diff - "$folder/printed"
+
+# A table moves in the same way there as it does here.
+mkdir tests
+for name in helpers moves; do
+  sed 's|^import ticksort|import flight/ticksort|' "$package/tests/$name.tests" > "tests/$name.tests"
+done
+stet test tests/moves.tests
+rm -r tests
 
 # The strictest caller makes every public call, with types that nothing in this folder uses.
 check_release no_such_slot "[2, 0]" no_such_slot "[0, 2]" <<'END'
