@@ -26,6 +26,15 @@ demo/main.stet is a longer example, in which changes arrive during a round, and 
 
 Your program may say `must not panic` and `must terminate`. Its first release proves that the package can't panic with your own types of key and value, which takes some seconds.
 
+## The loop that `stet add` mentions
+`stet add` says that the package "has 1 loop that may not terminate". That's the `while` in `MergeSort.advance`, in src/sort.stet, which `tick` calls to do its merging. It does end, since each turn but the last uses at least one step of the tick's allowance. The proof of that needs the merge's claims, and the check that prints the message leaves those to `stet prove`.
+
+To confirm it in your own project, for your own types of key and value:
+1. Write `must terminate` at the top of the main file of a program that calls `tick`.
+2. Run `stet prove` or `stet release`. Either one fails unless that loop is proved to end. `stet check` isn't enough, though `stet check -v` lists the loop as left to the prover.
+
+`must terminate` covers your own loops too. To leave those out, write `claim terminates` in the function that calls `tick` instead.
+
 ## Using it
 A table has numbered *slots*, each empty or holding one row with a key and a value. Both are of fixed size and own no memory. A key can be an integer, or a tuple, array or ordered record of them, but not a float. A *round* turns the table as it was at `start` into a finished order, by rising key and then by rising slot.
 
@@ -99,7 +108,7 @@ The proofs cover tables of every size. They're checked for the types that this p
 - That memory doesn't grow once the table is made. The proofs only rule out allocating, so test/memory.sh measures the process on Linux, for tables of a million slots, for one that's moved, for rows of 1.5 MB, and for drawn limits, blanks and kinds of row.
 - That the blank row changes no figure that a later call gives.
 - That a table can't be copied. The compiler enforces that for every program, since `Table` is a `unique type`. test/copying.py fails if it stops doing so, for any of five ways to copy and ten kinds of holder.
-- That another project can add the package and be released. test/importer.sh releases the first example, and a program with types of its own under `must not panic` and `must terminate`. It also runs the second example and tests/moves.tests there.
+- That another project can add the package and be released. test/importer.sh releases the first example, and a program with types of its own under `must not panic` and `must terminate`. It also runs the second example and tests/moves.tests there, and follows the two steps that confirm that the loop ends.
 - The package as a whole is also compared with a plain model (tests/model.tests), and run on a million rows (test/million_rows.stet).
 
 ## Speed

@@ -34,6 +34,12 @@ example 2 > src/main.stet
 stet run > "$folder/printed"
 echo "1 saved, 0 left" | diff - "$folder/printed"
 
+# The README says which loop `stet add` mentions, and how to confirm that it ends.
+{ echo "must terminate"; example 1; } > src/main.stet
+stet check -v | grep "show that this ends" | cut -d: -f1 > "$folder/printed"
+echo deps/flight.ticksort/src/sort.stet | diff - "$folder/printed"
+stet prove
+
 # A table moves in the same way there as it does here.
 mkdir tests
 for name in helpers moves; do
