@@ -1,7 +1,7 @@
 # Notes
 
 ## Open questions about the spec
-- Does rule 6 cover printing a refusal? `"{refusal}"` allocates, since Stet's `Shown` has to return a new text. It's taken to be the caller's own work, like any other text that they build. Being refused, matching on the reason and reading its `name` allocate nothing.
+None.
 
 ## Rules that must always hold
 1. No tick does more work than I allowed.
@@ -9,7 +9,7 @@
 3. I never see a half-sorted table. Until a round finishes, I see the previous finished order.
 4. A finished order is sorted, and has each row that the table had when the round started, once.
 5. A change is either refused to my face, leaving everything as it was, or takes effect in the next round that starts.
-6. Once the table is made, nothing allocates, recurses or panics.
+6. Once the table is made, nothing allocates, recurses or panics. That covers being refused, matching on the reason and reading its `name`. Making a text of a refusal, or saving an order in a list, is my own work, and may allocate.
 7. Once my table is made, using it never makes its memory grow.
 8. The blank row that I choose makes no difference to any later call.
 9. I can add the package to my project and release it, even under `must not panic` and `must terminate`.
