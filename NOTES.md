@@ -1,7 +1,8 @@
 # Notes
 
 ## Open questions about the spec
-None.
+- Does rule 11 cover handing a whole table to or from a `shared` or `locked` provider, through a port? Stet may then rebuild it in new memory, as it does from inside `tasks.isolated`. The program never has two tables and nothing is lost, but it allocates and stalls. The package could only stop that by making a table a borrow, which couldn't be kept in any provider. So it's taken to be outside the rule, and README.md says how to avoid it.
+- Does rule 10 cover a caller's tests? Stet lets test code, which is no part of a built program, write `copy table`. It still can't copy one by accident. Giving `Table` a cleanup would stop that, but the runtime would then have to keep track of each table. So tests are taken to be outside the rule.
 
 ## Rules that must always hold
 1. No tick does more work than I allowed.

@@ -60,9 +60,11 @@ steps: one to apply each waiting change, one to look at each slot, and one for e
 
 The whole waiting list is free again as soon as a round starts. Between rounds, a change only waits if others are waiting, so a new table can be filled at once. A table does no locking.
 
-**A table can't be copied, and nor can a record, a list or anything else that holds one.** A program that tries doesn't compile. Storing a table, as in `var craft = Craft { table }`, moves it, so from then on you have to use `craft.table`. Two tables can't be compared either. Rows, changes, `Limits`, `Work` and `Progress` are ordinary values.
+**A table can't be copied, and nor can a record, a list or anything else that holds one.** A program that tries doesn't compile. Storing a table, as in `var craft = Craft { table }`, moves it, so from then on you have to use `craft.table`. Two tables can't be compared either. Rows, changes, `Limits`, `Work` and `Progress` are ordinary values. *Stet does let a test write `copy table`, though it never copies one unasked.*
 
 **You can move or drop a table at any time,** even in the middle of a round. Return it from a function, store it in a record or a list, or pass it on to be read or edited. A move takes no new memory, and the table goes on exactly where it was.
+
+**But don't hand a whole table to or from a `shared` or `locked` provider, through a port.** Stet may rebuild whatever crosses there in new memory, as it does from inside `tasks.isolated`. Nothing is lost, but that allocates and takes as long as a copy. `claim never allocates` refuses such a call. Give the provider its table when you make it, and send it only changes.
 
 To save a finished order, copy its rows into a list of your own. **That allocates,** and takes time that grows with the number of rows, outside any tick's allowance.
 
