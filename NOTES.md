@@ -1,10 +1,11 @@
 # Notes
 
 ## Open questions about the spec
-- Does rule 11 cover handing a whole table to or from a `shared` or `locked` provider, through a port? Stet may then rebuild it in new memory, as it does from inside `tasks.isolated`. The program never has two tables and nothing is lost, but it allocates and stalls. The package could only stop that by making a table a borrow, which couldn't be kept in any provider. So it's taken to be outside the rule, and README.md says how to avoid it.
-- Does rule 10 cover a caller's tests? Stet lets test code, which is no part of a built program, write `copy table`. It still can't copy one by accident. Giving `Table` a cleanup would stop that, but the runtime would then have to keep track of each table. So tests are taken to be outside the rule.
+None.
 
 ## Rules that must always hold
+A round is an ordinary one or an update, and each rule covers both.
+
 1. No tick does more work than I allowed.
 2. No round takes more steps or ticks than it announced before it started.
 3. I never see a half-sorted table. Until a round finishes, I see the previous finished order.
@@ -14,8 +15,10 @@
 7. Once my table is made, using it never makes its memory grow.
 8. The blank row that I choose makes no difference to any later call.
 9. I can add the package to my project and release it, even under `must not panic` and `must terminate`.
-10. My program can't copy a table, or anything that holds one. If it tries, it doesn't compile.
-11. Moving a table loses no row, waiting change or progress, and takes no new memory.
+10. My program can't copy a table, or anything that holds one. If it tries, it doesn't compile. A deliberate `copy table` in a test is outside this rule.
+11. Moving a table loses no row, waiting change or progress, and takes no new memory. Handing one to or from a `shared` or `locked` provider, through a port, is outside this rule.
+12. An update ends with exactly the rows, in exactly the order, that an ordinary round would have given.
+13. Asking for an update never announces more than an ordinary round would.
 
 ## Other rules
 - A put replaces the row in its slot. Removing from an empty slot is accepted and does nothing.
@@ -23,6 +26,9 @@
 - A round starts only when the caller says so, and can't be canceled. One may be started with no new changes.
 - Only `Table.new` does work that grows with the table. A tick's grows with its steps, and every other call's is fixed.
 - Every tick of a round but the last takes its whole allowance.
+- The steps that a round takes never depend on the keys.
+- A slot counts as changed even if its changes left it as it was.
+- Recording which slots have changed takes at most 16 bytes for each slot, whatever the rows are.
 - Readers see no rows until the first round has finished.
-- Between rounds, `progress` keeps the last round's figures, and `percent()` is 100.
+- Between rounds, `progress` keeps the last round's figures, and `percent()` is 100. Before the first round, it doesn't report an update.
 - `waiting` may be 0, and then changes are accepted only between rounds. `slots` and `allowance` are at least 1.
