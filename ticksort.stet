@@ -301,7 +301,7 @@ pub fn Table.tick(edit self) -> Status {
   if @gathered < @limits.slots {
     count = min(@limits.allowance - steps, @limits.slots - @gathered)
     proof slots.gathering_in_parts(@slots.contents(), @gathered, @gathered + count)
-    proof slots.gathered_slots_rise(@slots.contents()[..@gathered + count])
+    proof slots.gathered_slots_differ(@slots.contents()[..@gathered + count])
     @sort.load(@slots.look_at(@gathered, @gathered + count))
     @gathered += count
     steps += count

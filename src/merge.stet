@@ -100,8 +100,7 @@ fn Merge.shortest_run(self) -> Int {
 }
 
 // Takes `count` rows from each end. Neither cursor waits for the other's comparison, and nothing
-// branches on a key, which makes this about twice as fast as `merge_front`. On a tie the front
-// takes from the left run and the back from the right, so equal keys keep their order.
+// branches on a key, which makes this about twice as fast as `merge_front`.
 inline fn Merge.merge_both_ends<K: Plain + Ordered + Key, V: Plain>(
   edit self,
   from: [Row<K, V>],

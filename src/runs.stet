@@ -2,7 +2,7 @@
 
 import ./row { Row, is_ordered }
 
-// The textbook merge, which takes from the left run on a tie.
+// The textbook merge.
 pub spec fn merged<K: Plain + Ordered + Key, V: Plain>(
   left: [Row<K, V>],
   right: [Row<K, V>],
@@ -12,19 +12,19 @@ pub spec fn merged<K: Plain + Ordered + Key, V: Plain>(
 
   if left.size == 0 { return right }
   if right.size == 0 { return left }
-  if right[0].key < left[0].key {
+  if right[0].precedes(left[0]) {
     [right[0]] + merged(left, right[1..])
   } else {
     [left[0]] + merged(left[1..], right)
   }
 }
 
-pub spec fn has_lower_slots<K: Plain + Ordered + Key, V: Plain>(
+pub spec fn share_no_slot<K: Plain + Ordered + Key, V: Plain>(
   left: [Row<K, V>],
   right: [Row<K, V>],
 ) -> Bool {
   every a in left {
-    every b in right { a.slot < b.slot }
+    every b in right { a.slot != b.slot }
   }
 }
 
@@ -45,12 +45,12 @@ pub proof fn merging_keeps_order<K: Plain + Ordered + Key, V: Plain>(
   left: [Row<K, V>],
   right: [Row<K, V>],
 ) {
-  require is_ordered(left), is_ordered(right), has_lower_slots(left, right)
+  require is_ordered(left), is_ordered(right), share_no_slot(left, right)
   decreases left.size + right.size
   claim is_ordered(merged(left, right))
 
   if left.size > 0 and right.size > 0 {
-    if right[0].key < left[0].key {
+    if right[0].precedes(left[0]) {
       merging_keeps_order(left, right[1..])
     } else {
       merging_keeps_order(left[1..], right)
@@ -67,28 +67,27 @@ pub proof fn merging_from_the_back<K: Plain + Ordered + Key, V: Plain>(
   decreases left.size + right.size
   claim identical(
     merged(left, right),
-    if right[right.size - 1].key < left[left.size - 1].key {
+    if right[right.size - 1].precedes(left[left.size - 1]) {
       merged(left[..left.size - 1], right) + [left[left.size - 1]]
     } else {
       merged(left, right[..right.size - 1]) + [right[right.size - 1]]
     },
   )
 
-  if right[0].key < left[0].key {
+  if right[0].precedes(left[0]) {
     if right.size > 1 { merging_from_the_back(left, right[1..]) }
   } else {
     if left.size > 1 { merging_from_the_back(left[1..], right) }
   }
 }
 
-// The rows are cut into runs of this width, each of them in order and from lower slots than the
-// rest.
+// The rows are cut into runs of this width, each of them in order and with slots of its own.
 pub spec fn is_in_runs<K: Plain + Ordered + Key, V: Plain>(rows: [Row<K, V>], width: Int) -> Bool {
   decreases rows.size
 
   if width < 1 or rows.size <= width { return is_ordered(rows) }
   is_ordered(rows[..width])
-    and has_lower_slots(rows[..width], rows[width..])
+    and share_no_slot(rows[..width], rows[width..])
     and is_in_runs(rows[width..], width)
 }
 
@@ -112,8 +111,7 @@ pub proof fn first_two_runs<K: Plain + Ordered + Key, V: Plain>(rows: [Row<K, V>
   spec middle = min(width, rows.size)
   spec end = min(2 * width, rows.size)
   claim is_ordered(rows[..middle]) and is_ordered(rows[middle..end])
-  claim has_lower_slots(rows[..middle], rows[middle..end])
-    and has_lower_slots(rows[..end], rows[end..])
+  claim share_no_slot(rows[..middle], rows[middle..end]) and share_no_slot(rows[..end], rows[end..])
   claim is_in_runs(rows[end..], width)
 }
 
@@ -144,18 +142,18 @@ pub proof fn a_pass_doubles_runs<K: Plain + Ordered + Key, V: Plain>(
     merging_keeps_rows(rows[..middle], rows[middle..end])
     a_pass_keeps_rows(rows[end..], width)
     a_pass_doubles_runs(rows[end..], width)
-    prove has_lower_slots(merged(rows[..middle], rows[middle..end]), after_pass(rows[end..], width))
+    prove share_no_slot(merged(rows[..middle], rows[middle..end]), after_pass(rows[end..], width))
   }
 }
 
-pub spec fn has_rising_slots<K: Plain + Ordered + Key, V: Plain>(rows: [Row<K, V>]) -> Bool {
+pub spec fn has_distinct_slots<K: Plain + Ordered + Key, V: Plain>(rows: [Row<K, V>]) -> Bool {
   every j in 0..rows.size {
-    every i in 0..j { rows[i].slot < rows[j].slot }
+    every i in 0..j { rows[i].slot != rows[j].slot }
   }
 }
 
 pub proof fn single_rows_are_runs<K: Plain + Ordered + Key, V: Plain>(rows: [Row<K, V>]) {
-  require has_rising_slots(rows)
+  require has_distinct_slots(rows)
   decreases rows.size
   claim is_in_runs(rows, 1)
 

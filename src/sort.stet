@@ -4,7 +4,7 @@
 import ./memory { resident_list }
 import ./merge { Merge }
 import ./row { Row, is_ordered, rows_in }
-import ./runs { after_pass, has_rising_slots, is_in_runs }
+import ./runs { after_pass, has_distinct_slots, is_in_runs }
 
 pub type MergeSort<K: Plain + Ordered + Key, V: Plain> {
   // The first `size` rows are the input of the pass that's under way, and `merged` gets its output.
@@ -101,7 +101,7 @@ pub fn MergeSort.new(capacity: Size, blank: Row<K, V>) -> MergeSort<K, V> {
 // Adds the rows of the slots that have one, and starts the sort from its first pass.
 pub fn MergeSort.load(edit self, slots: [Row<K, V>?]) {
   require slots.size <= @rows.size - @size
-  proved require has_rising_slots(@contents() + rows_in(slots))
+  proved require has_distinct_slots(@contents() + rows_in(slots))
   claim identical(@contents(), (old self).contents() + rows_in(slots))
   claim Row.move_to.calls.size <= slots.size
   claim @size == old @size + slots.count(slot => slot is not none)

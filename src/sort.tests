@@ -54,3 +54,16 @@ test "rows can be loaded in parts, and empty slots are skipped" {
   expect sort.advance(9) == 2 and sort.unload(edit buffer) == 2
   expect buffer[..2].map(row => row.key) == [5, 7] and sort.size == 0
 }
+
+test "equal keys end in the order of their slots, whatever order they were loaded in" {
+  var rng = random.new(1)
+  for size in 0..=70 {
+    var rows = List.filled_by(size, slot => TestRow { slot, key: rng.below(3), value: () })
+    rng.shuffle(edit rows)
+    var sort = MergeSort.new(size, blank), buffer = List.filled(size, blank)
+    sort.load(rows.map(row => some(row)))
+    while not sort.is_done() { _ = sort.advance(1 + rng.below(40)) }
+    expect sort.unload(edit buffer) == size
+    expect buffer == rows.sorted_by(row => (row.key, row.slot))
+  }
+}
