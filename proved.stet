@@ -60,6 +60,7 @@ pub fn reading_takes_no_steps(
   _ = change.slot()
   _ = limits.worst_case()
   _ = limits.work_for(rows, changes)
+  _ = limits.update_work_for(rows, changes)
   _ = progress.percent()
 }
 

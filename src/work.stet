@@ -32,6 +32,16 @@ pub fn Limits.work_for(self, rows: Size, changes: Size) -> Work {
   Work { steps, ticks: steps.ceil_div(@allowance) }
 }
 
+// What an update announces for working this many changes into an order of this many rows. A table
+// starts an ordinary round instead if that would announce no more.
+pub fn Limits.update_work_for(self, rows: Size, changes: Size) -> Work {
+  claim result.steps == 1 + rows + 4 * changes + sort.steps_in_passes(1, changes)
+  claim (result.ticks - 1) * @allowance < result.steps <= result.ticks * @allowance
+
+  steps = 1 + rows + 4 * changes + sort.steps_to_sort(changes)
+  Work { steps, ticks: steps.ceil_div(@allowance) }
+}
+
 // The state of the round that's running, or else of the last one.
 pub data Progress { is_running: Bool = false, used: Work = Work {}, announced: Work = Work {} }
 

@@ -31,6 +31,7 @@ type Call =
   | percent
   | worst_case
   | work_for
+  | update_work_for
 
 pub fn small_row(slot: Size, key: Int) -> Row<Int, Int> { Row { slot, key, value: 0 } }
 
@@ -94,6 +95,7 @@ pub fn call_at<K: Plain + Ordered + Key, V: Plain>(
     :percent => _ = table.progress.percent()
     :worst_case => _ = limits.worst_case()
     :work_for => _ = limits.work_for(limits.slots, limits.waiting)
+    :update_work_for => _ = limits.update_work_for(limits.slots, limits.waiting)
   }
 
   steps = table.progress.used.steps - steps_before

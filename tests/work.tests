@@ -9,9 +9,19 @@ test "the worst case is known from the limits alone" {
   expect Limits { slots: 1, waiting: 0, allowance: 1 }.worst_case() == Work { steps: 1, ticks: 1 }
 }
 
+test "an update's work is known from the limits alone, and the slots play no part" {
+  limits = Limits { slots: each(1, 100, 1_000_000), waiting: 8, allowance: 10 }
+  expect limits.update_work_for(rows: 0, changes: 0) == Work { steps: 1, ticks: 1 }
+  expect limits.update_work_for(rows: 4, changes: 1) == Work { steps: 9, ticks: 1 }
+  expect limits.update_work_for(rows: 100, changes: 64) == Work { steps: 741, ticks: 75 }
+  expect limits.update_work_for(rows: 100, changes: 65) == Work { steps: 816, ticks: 82 }
+  expect limits.update_work_for(rows: 0, changes: 100) == Work { steps: 1101, ticks: 111 }
+}
+
 test "the largest limits don't overflow" {
   limits = Limits { slots: 1 << 56, waiting: 1 << 56, allowance: 1 }
   expect limits.worst_case() == Work { steps: 58 << 56, ticks: 58 << 56 }
+  expect limits.update_work_for(rows: 1 << 56, changes: 1 << 56).ticks == (61 << 56) + 1
 }
 
 test "a full table with a full waiting list needs exactly the worst case" {
