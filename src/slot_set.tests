@@ -1,0 +1,29 @@
+type SmallSlot = Int where 0 <= it <= 4
+type Call = add(SmallSlot) | clear
+
+test "any calls agree with a plain list" (calls: List<Call>) {
+  var set = SlotSet.new(5), plain = List<Size>()
+  for call in calls {
+    match call {
+      :add(slot) => {
+        set.add(slot)
+        plain.push_unique(slot)
+      }
+      :clear => {
+        set.clear()
+        plain.clear()
+      }
+    }
+
+    expect List.filled_by(set.size, at => set.member(at)) == plain
+    for slot in 0..=5 { expect set.has(slot) == plain.has(slot) }
+  }
+}
+
+test "a slot's old place doesn't count once another slot has it" {
+  var set = SlotSet.new(3)
+  for slot in [0, 1, 2] { set.add(slot) }
+  set.clear()
+  set.add(2)
+  expect set.has(2) and not set.has(0) and not set.has(1)
+}
