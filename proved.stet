@@ -57,6 +57,7 @@ pub fn reading_takes_no_steps(
   _ = table.waiting_count()
   _ = table.is_round_due()
   _ = table.next_round()
+  _ = table.next_update()
   _ = change.slot()
   _ = limits.worst_case()
   _ = limits.work_for(rows, changes)

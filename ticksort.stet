@@ -72,6 +72,11 @@ pub unique type Table<K: Plain + Ordered + Key, V: Plain> {
     is_permutation(@published[..@published_size], rows_in(@slots.contents()))
   }
 
+  // Only the changed slots differ from what readers see. Between rounds, the changes are either all
+  // waiting or all made.
+  claim is_permutation(@published[..@published_size], rows_in(@slots.settled_contents()))
+  claim @progress.is_running or @waiting.size() == 0 or @slots.changed.size == 0
+
   // The buffers have the sizes that the limits give.
   claim @slots.contents().size == @limits.slots and @sort.capacity() == @limits.slots
   claim @published.size == @limits.slots
@@ -110,6 +115,17 @@ pub spec fn Table.snapshot(self) -> [Row<K, V>?] {
 // What each slot holds once every accepted change is made.
 pub spec fn Table.latest(self) -> [Row<K, V>?] { after_changes(@snapshot(), @waiting.pending()) }
 
+// Between rounds, the different slots that changes have named without having to wait, since the
+// last round started.
+pub spec fn Table.changed_slots(self) -> [Size] {
+  if @progress.is_running { [] } else { @slots.changed.items() }
+}
+
+// The changes that the next update's announcement counts.
+pub spec fn Table.change_count(self) -> Size {
+  if @waiting.size() > 0 { @waiting.size() } else { @changed_slots().size }
+}
+
 spec fn Table.most_steps_left(self) -> Int {
   if @gathered == @limits.slots { return @sort.steps_left() }
   rows = min(@slots.filled + @round_changes.size(), @limits.slots)
@@ -122,6 +138,7 @@ pub fn Table.new(limits: Limits, blank: Row<K, V>) -> Table<K, V> {
   claim result.limits == limits and result.rows().is_empty() and result.progress == Progress {}
   claim every slot in result.latest() { slot is none }
   claim result.waiting_count() == 0 and not result.is_round_due()
+  claim result.change_count() == 0
   claim terminates
   claim never panics
 
@@ -164,6 +181,11 @@ pub fn Table.submit(edit self, change: Change<K, V>) fails Refusal {
   // It takes a place in the list only if it has to wait, and it makes a round due.
   claim if succeeds {
     @waiting_count() == (old self).waiting_count() + Int(must_wait) and @has_new_changes
+  }
+
+  // Otherwise its slot is counted, unless it has been already.
+  claim if succeeds and not must_wait {
+    @changed_slots() == change.added_to((old self).changed_slots())
   }
 
   // It does no more than one step's work.
@@ -214,6 +236,37 @@ pub fn Table.next_round(self) -> Work {
   proof more_rows_take_more_steps(1, most_rows, rows)
   proof more_rows_take_more_steps(1, rows, @limits.slots)
   @limits.work_for(rows, changes: @waiting.size())
+}
+
+// What `start_update` would announce, if no more changes come before it's called.
+pub fn Table.next_update(self) -> Work {
+  claim result.steps <= @next_round().steps and result.ticks <= @next_round().ticks
+
+  // Between rounds, it's the update's formula if that's fewer steps than an ordinary round's.
+  spec update = @limits.update_work_for(@rows().size, @change_count())
+  claim if not @progress.is_running {
+    result == if update.steps < @next_round().steps { update } else { @next_round() }
+  }
+
+  // During one, it's no less than it will be once that round has finished.
+  spec rows_then = rows_in(@snapshot()).size
+  spec update_then = @limits.update_work_for(rows_then, @waiting_count())
+  claim if @progress.is_running {
+    result == @next_round()
+      or (result.steps >= update_then.steps and result.ticks >= update_then.ticks)
+  }
+
+  update_work = if @progress.is_running {
+    // Any change that the round hasn't applied yet may add a row.
+    rows = min(@slots.filled + @round_changes.size(), @limits.slots)
+    @limits.update_work_for(rows, changes: @waiting.size())
+  } else {
+    changes = if @waiting.size() > 0 { @waiting.size() } else { @slots.changed.size }
+    @limits.update_work_for(@published_size, changes)
+  }
+
+  ordinary_work = @next_round()
+  if update_work.steps < ordinary_work.steps { update_work } else { ordinary_work }
 }
 
 // Starts a round, and announces the most that it can need. All of its steps are left to `tick`.
@@ -272,6 +325,7 @@ pub fn Table.tick(edit self) -> Status {
 
   claim identical(@snapshot(), (old self).snapshot()) and identical(@latest(), (old self).latest())
   claim @waiting_count() == (old self).waiting_count() and @has_new_changes == old @has_new_changes
+  claim if result == :finished { @changed_slots().is_empty() }
 
   // The count is honest: each comparison, move and look at a slot has a step that pays for it.
   claim row.Row.is_before.calls.size <= @progress.used.steps - old @progress.used.steps
@@ -313,6 +367,7 @@ pub fn Table.tick(edit self) -> Status {
   if @gathered < @limits.slots or not @sort.is_done() { return :working }
 
   @published_size = @sort.unload(edit @published)
+  @slots.settle()
   @progress.is_running = false
   :finished
 }

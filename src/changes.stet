@@ -90,6 +90,8 @@ pub fn ChangeList.apply_to(edit self, edit slots: Slots<K, V>, allowance: Size) 
     after_changes(slots.contents(), @pending()),
     after_changes((old slots).contents(), (old self).pending()),
   )
+  claim identical(slots.settled_contents(), (old slots).settled_contents())
+    and slots.changed.size <= old slots.changed.size + result
   claim Slots.apply.calls.size == result
   claim if result == 0 { identical(slots, old slots) }
   claim @fits(slots.contents().size) and @capacity() == (old self).capacity()

@@ -3,6 +3,7 @@
 import ./memory { resident_list }
 import ./row { Row, rows_in }
 import ./runs { has_distinct_slots }
+import ./slot_set { SlotSet }
 
 // `put` fills its row's slot, replacing any row that was there. `remove` empties a slot.
 pub type Change<K: Plain + Ordered + Key, V: Plain> = put(Row<K, V>) | remove(Size)
@@ -32,15 +33,34 @@ pub spec fn Change.made_to(self, slots: [Row<K, V>?]) -> [Row<K, V>?] {
   }
 }
 
+// A list of different slots, once the change's slot is among them.
+pub spec fn Change.added_to(self, slots: [Size]) -> [Size] {
+  slot = match self {
+    :put(row) => row.slot
+    :remove(slot) => slot
+  }
+
+  if slots.has(slot) { slots } else { slots + [slot] }
+}
+
 pub type Slots<K: Plain + Ordered + Key, V: Plain> {
   // This is private so that other modules have to call `look_at`, which claims can count.
   rows: List<Row<K, V>?>,
   pub readonly filled: Size,
+  // The slots that changes have named since the last round finished, and what each slot held then.
+  pub readonly changed: SlotSet,
+  settled: ProofOnly<List<Row<K, V>?>>,
 }
   claim @filled == @rows.count(slot => slot is not none)
-  claim are_in_place(@rows)
+  claim are_in_place(@rows) and are_in_place(@settled)
+  claim @changed.capacity() == @rows.size and @settled.size == @rows.size
+  claim every at in 0..@rows.size {
+    @changed.items().has(at) or identical(@rows[at], @settled[at])
+  }
 
 pub spec fn Slots.contents(self) -> [Row<K, V>?] { @rows }
+
+pub spec fn Slots.settled_contents(self) -> [Row<K, V>?] { @settled }
 
 pub spec fn are_in_place<K: Plain + Ordered + Key, V: Plain>(slots: [Row<K, V>?]) -> Bool {
   every at in 0..slots.size {
@@ -73,7 +93,7 @@ pub fn Slots.new(count: Size, blank: Row<K, V>) -> Slots<K, V> {
   // which matters when rows are large.
   var rows = resident_list(count, some(blank))
   for edit slot in rows { slot = none }
-  Slots { rows, filled: 0 }
+  Slots { settled: proof_only(rows), rows, filled: 0, changed: SlotSet.new(count) }
 }
 
 // Lends the slots in from..to. Each of them is one step.
@@ -88,7 +108,10 @@ pub fn Slots.look_at(self, from: Size, to: Size) -> [Row<K, V>?] {
 pub fn Slots.apply(edit self, change: Change<K, V>) {
   require change.slot() < @rows.size
   claim identical(@rows, change.made_to(old @rows)) and @filled <= old @filled + 1
+  claim @changed.items() == change.added_to((old @changed).items())
+  claim identical(@settled, old @settled)
 
+  @changed.add(change.slot())
   match change {
     :put(row) => {
       if @rows[row.slot] is none { @filled += 1 }
@@ -99,4 +122,12 @@ pub fn Slots.apply(edit self, change: Change<K, V>) {
       @rows[slot] = none
     }
   }
+}
+
+// Forgets which slots have changed, now that readers have an order with all of their changes.
+pub fn Slots.settle(edit self) {
+  claim identical(@rows, old @rows) and identical(@settled, @rows) and @changed.size == 0
+
+  @changed.clear()
+  @settled = proof_only(@rows)
 }

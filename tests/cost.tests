@@ -28,6 +28,7 @@ type Call =
   | waiting_count
   | is_round_due
   | next_round
+  | next_update
   | percent
   | worst_case
   | work_for
@@ -92,6 +93,7 @@ pub fn call_at<K: Plain + Ordered + Key, V: Plain>(
     :waiting_count => _ = table.waiting_count()
     :is_round_due => _ = table.is_round_due()
     :next_round => _ = table.next_round()
+    :next_update => _ = table.next_update()
     :percent => _ = table.progress.percent()
     :worst_case => _ = limits.worst_case()
     :work_for => _ = limits.work_for(limits.slots, limits.waiting)

@@ -14,23 +14,36 @@ type Model {
   has_new_changes: Bool = false,
   // How many rows there were before the waiting changes.
   settled_size: Int = 0,
+  // The slots of the changes that were accepted since the last round started.
+  named_slots: Set<Size> = Set(),
 }
 
 type Round { answer: List<Row<Int, Int>>, announced: Work, needed: Work, ticks: Int = 0 }
 
+fn ceil_log2(n: Int) -> Int {
+  var log = 0
+  while 1 << log < n { log += 1 }
+  log
+}
+
+fn Model.work_of(self, steps: Int) -> Work {
+  Work { steps, ticks: (steps + @limits.allowance - 1) / @limits.allowance }
+}
+
 // The README's formula.
 fn Model.work_for(self, rows: Int) -> Work {
-  var steps = @waiting_count + @limits.slots, width = 1
-  while width < rows {
-    steps += rows
-    width *= 2
-  }
-
-  Work { steps, ticks: (steps + @limits.allowance - 1) / @limits.allowance }
+  @work_of(@waiting_count + @limits.slots + rows * ceil_log2(rows))
 }
 
 fn Model.next_round(self) -> Work {
   @work_for(min(@settled_size + @waiting_count, @limits.slots))
+}
+
+// What asking for an update announces, once any round that's running has finished.
+fn Model.next_update(self) -> Work {
+  rows = if @round is some(round) { round.answer.size } else { @visible.size }
+  changes = if @waiting_count > 0 { @waiting_count } else { @named_slots.size }
+  @work_of(min(1 + rows + changes * (4 + ceil_log2(changes)), @next_round().steps))
 }
 
 fn Model.refusal(self, slot: Size) -> Refusal? {
@@ -50,6 +63,7 @@ fn Model.submit(edit self, edit table: TestTable, slot: Size, row: Row<Int, Int>
   table.submit(change)
   if row is some(added) { @latest[slot] = added } else { _ = @latest.swap_remove(slot) }
   if @must_wait() { @waiting_count += 1 } else { @settled_size = @latest.size }
+  @named_slots.add(slot)
   @has_new_changes = true
 }
 
@@ -67,6 +81,7 @@ fn Model.start(edit self, edit table: TestTable) {
   @round = Round { answer, announced, needed: @work_for(answer.size) }
   @waiting_count = 0
   @settled_size = answer.size
+  @named_slots = Set()
   @has_new_changes = false
 }
 
@@ -113,6 +128,9 @@ fn Model.expect_same(self, table: TestTable) {
 
   // During a round, the forecast may allow for rows that the round turns out not to add.
   expect @next_round().steps <= table.next_round().steps <= @limits.worst_case().steps
+  expect @next_update().steps <= table.next_update().steps <= table.next_round().steps
+  expect @next_update().ticks <= table.next_update().ticks <= table.next_round().ticks
+  if @round is none { expect table.next_update() == @next_update() }
 }
 
 // Runs rounds until none is due, and expects readers to see every change that was accepted.
@@ -150,6 +168,7 @@ test "the blank row makes no difference to any call" (
     model.call(edit table, call, value)
     usual_model.call(edit usual, call, value)
     expect table.progress == usual.progress and table.next_round() == usual.next_round()
+    expect table.next_update() == usual.next_update()
     expect table.is_round_due() == usual.is_round_due()
   }
 
