@@ -2,7 +2,8 @@
 // an unpredictable time.
 //
 // Work is counted in steps. A step is at most one comparison and one move of a row. A round turns
-// the table as it was at `start` into a finished order, over as many ticks as that takes.
+// the table as it was at `start` into a finished order, over as many ticks as that takes. An
+// ordinary round sorts every row, and an update works the changes into the last finished order.
 
 pub module
 
@@ -15,6 +16,7 @@ import ./src/memory { resident_list }
 import ./src/row { is_ordered, rows_in }
 import ./src/slots { Slots }
 import ./src/sort { MergeSort, more_rows_take_more_steps, steps_in_passes }
+import ./src/update { Update }
 import ./src/work
 
 pub type Row<K: Plain + Ordered + Key, V: Plain> = row.Row<K, V>
@@ -50,8 +52,9 @@ pub unique type Table<K: Plain + Ordered + Key, V: Plain> {
   // `start` swaps these two, so the whole waiting list is free again as soon as a round starts.
   waiting: ChangeList<K, V>,
   round_changes: ChangeList<K, V>,
-  // How many slots the round has copied into `sort`.
+  // How many slots an ordinary round has copied into `sort`.
   gathered: Size,
+  update: Update,
   sort: MergeSort<K, V>,
   // The last finished order is the first `published_size` of these.
   published: List<Row<K, V>>,
@@ -86,13 +89,12 @@ pub unique type Table<K: Plain + Ordered + Key, V: Plain> {
 
   // The phases come in order: apply the changes, gather the rows, and sort them.
   claim @round_changes.size() == 0 or (@progress.is_running and @gathered == 0)
-  claim if @progress.is_running {
+  claim @progress.is_running or @sort.size == 0
+  claim if @progress.is_running and not @progress.is_update {
     @sort.size == @slots.contents()[..@gathered].count(slot => slot is not none)
-  } else {
-    @sort.size == 0
   }
 
-  claim if @progress.is_running {
+  claim if @progress.is_running and not @progress.is_update {
     if @gathered < @limits.slots {
       identical(@sort.contents(), rows_in(@slots.contents()[..@gathered]))
     } else {
@@ -127,6 +129,16 @@ pub spec fn Table.change_count(self) -> Size {
 }
 
 spec fn Table.most_steps_left(self) -> Int {
+  if @progress.is_update {
+    // Publishing is the one step more.
+    if @round_changes.size() == 0 {
+      return @update.steps_left(@slots, @sort, @published_size) + 1
+    }
+
+    changed = @slots.changed.size + @round_changes.size()
+    return @round_changes.size() + 2 * changed + steps_in_passes(1, changed) + @published_size + 1
+  }
+
   if @gathered == @limits.slots { return @sort.steps_left() }
   rows = min(@slots.filled + @round_changes.size(), @limits.slots)
   @round_changes.size() + @limits.slots - @gathered + steps_in_passes(1, rows)
@@ -150,6 +162,7 @@ pub fn Table.new(limits: Limits, blank: Row<K, V>) -> Table<K, V> {
     waiting: ChangeList.new(limits.waiting),
     round_changes: ChangeList.new(limits.waiting),
     gathered: 0,
+    update: Update.new(),
     sort: MergeSort.new(limits.slots, blank),
     published: resident_list(limits.slots, blank),
     published_size: 0,
@@ -269,7 +282,8 @@ pub fn Table.next_update(self) -> Work {
   if update_work.steps < ordinary_work.steps { update_work } else { ordinary_work }
 }
 
-// Starts a round, and announces the most that it can need. All of its steps are left to `tick`.
+// Starts an ordinary round, and announces the most that it can need. All of its steps are left to
+// `tick`.
 pub fn Table.start(edit self) -> Work fails Refusal {
   claim fails == old @progress.is_running
   claim if fails { identical(self, old self) }
@@ -302,6 +316,44 @@ pub fn Table.start(edit self) -> Work fails Refusal {
   @progress.announced
 }
 
+// Starts an update, unless that wouldn't announce fewer steps than an ordinary round. Then it
+// starts one of those. In every other way it's like `start`.
+pub fn Table.start_update(edit self) -> Work fails Refusal {
+  claim fails == old @progress.is_running
+  claim if fails { identical(self, old self) }
+  spec is_update = (old self).next_update().steps < (old self).next_round().steps
+  claim if succeeds {
+    result == (old self).next_update()
+      and @progress == Progress { is_running: true, announced: result, is_update }
+  }
+
+  // It's never the worse choice.
+  claim if succeeds {
+    result.steps <= (old self).next_round().steps and result.ticks <= (old self).next_round().ticks
+  }
+
+  // The round takes every change that has been accepted.
+  claim if succeeds {
+    identical(@snapshot(), (old self).latest()) and @waiting_count() == 0 and not @has_new_changes
+  }
+
+  claim identical(@latest(), (old self).latest()) and identical(@rows(), (old self).rows())
+
+  // It takes no steps.
+  claim row.Row.is_before.calls.size + row.Row.move_to.calls.size + Slots.apply.calls.size == 0
+  claim never uses Slots.look_at
+  claim never uses ChangeList.push
+  claim terminates
+  claim never panics
+  claim never allocates
+  claim never frees
+
+  announced = @next_update()
+  ordinary = @start()
+  @progress = Progress { is_running: true, announced, is_update: announced.steps < ordinary.steps }
+  announced
+}
+
 // Takes the round's next `limits.allowance` steps, or its last ones.
 pub fn Table.tick(edit self) -> Status {
   // A tick takes its whole allowance unless it finishes, and never more.
@@ -315,6 +367,7 @@ pub fn Table.tick(edit self) -> Status {
 
   claim @progress.used.ticks == old @progress.used.ticks + Int(result != :idle)
   claim @progress.announced == old @progress.announced
+  claim @progress.is_update == old @progress.is_update
 
   // Readers see nothing new until the round finishes, and then they see each of its rows once.
   claim if result == :finished {
@@ -352,21 +405,36 @@ pub fn Table.tick(edit self) -> Status {
     min(old @slots.filled + (old @round_changes).size(), @limits.slots),
   )
 
-  if @gathered < @limits.slots {
-    count = min(@limits.allowance - steps, @limits.slots - @gathered)
-    proof slots.gathering_in_parts(@slots.contents(), @gathered, @gathered + count)
-    proof slots.gathered_slots_differ(@slots.contents()[..@gathered + count])
-    @sort.load(@slots.look_at(@gathered, @gathered + count))
-    @gathered += count
-    steps += count
+  var is_finished = false
+  if @progress.is_update {
+    order = @published[..@published_size]
+    steps += @update.advance(@slots, edit @sort, order, @limits.allowance - steps)
+
+    // Publishing takes a step, so that even an update with nothing to do takes one.
+    is_finished = steps < @limits.allowance
+    if is_finished {
+      @published_size = @update.unload(edit @sort, edit @published)
+      steps += 1
+    }
+  } else {
+    if @gathered < @limits.slots {
+      count = min(@limits.allowance - steps, @limits.slots - @gathered)
+      proof slots.gathering_in_parts(@slots.contents(), @gathered, @gathered + count)
+      proof slots.gathered_slots_differ(@slots.contents()[..@gathered + count])
+      @sort.load(@slots.look_at(@gathered, @gathered + count))
+      @gathered += count
+      steps += count
+    }
+
+    steps += @sort.advance(@limits.allowance - steps)
+    is_finished = @gathered == @limits.slots and @sort.is_done()
+    if is_finished { @published_size = @sort.unload(edit @published) }
   }
 
-  steps += @sort.advance(@limits.allowance - steps)
   @progress.used.steps += steps
   @progress.used.ticks += 1
-  if @gathered < @limits.slots or not @sort.is_done() { return :working }
+  if not is_finished { return :working }
 
-  @published_size = @sort.unload(edit @published)
   @slots.settle()
   @progress.is_running = false
   :finished

@@ -62,6 +62,11 @@ pub spec fn Slots.contents(self) -> [Row<K, V>?] { @rows }
 
 pub spec fn Slots.settled_contents(self) -> [Row<K, V>?] { @settled }
 
+// What the changed slots hold, in the order that they were first changed.
+pub spec fn Slots.changed_contents(self) -> [Row<K, V>?] {
+  @changed.items().map(slot => @rows.get(slot) else none)
+}
+
 pub spec fn are_in_place<K: Plain + Ordered + Key, V: Plain>(slots: [Row<K, V>?]) -> Bool {
   every at in 0..slots.size {
     if slots[at] is some(row) { row.slot == at }
@@ -102,6 +107,15 @@ pub fn Slots.look_at(self, from: Size, to: Size) -> [Row<K, V>?] {
   claim identical(result, @rows[from..to])
 
   @rows[from..to]
+}
+
+// Lends one of the changed slots, which is one step.
+pub fn Slots.look_at_changed(self, at: Size) -> [Row<K, V>?] {
+  require at < @changed.size
+  claim identical(result, [@changed_contents()[at]])
+
+  slot = @changed.member(at)
+  @rows[slot..slot + 1]
 }
 
 // This is one step, since it moves one row.

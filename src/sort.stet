@@ -5,6 +5,8 @@ import ./memory { resident_list }
 import ./merge { Merge }
 import ./row { Row, is_ordered, rows_in }
 import ./runs { after_pass, has_distinct_slots, is_in_runs }
+import ./slot_set { SlotSet }
+import ./splice { Splice }
 
 pub type MergeSort<K: Plain + Ordered + Key, V: Plain> {
   // The first `size` rows are the input of the pass that's under way, and `merged` gets its output.
@@ -19,6 +21,9 @@ pub type MergeSort<K: Plain + Ordered + Key, V: Plain> {
   claim is_pass_on_track(@rows, @merged, @size, @width, @merge)
 
 pub spec fn MergeSort.contents(self) -> [Row<K, V>] { @rows[..@size] }
+
+// The second buffer, which the sort has no use for once it's done.
+pub spec fn MergeSort.spare(self) -> [Row<K, V>] { @merged }
 
 // The input is in runs, and the output so far is the start of what a whole pass would give.
 spec fn is_pass_on_track<K: Plain + Ordered + Key, V: Plain>(
@@ -194,4 +199,28 @@ pub fn MergeSort.unload(edit self, edit buffer: List<Row<K, V>>) -> Size {
   swap(edit @rows, edit buffer)
   @merge = Merge.new(0, @width, 0)
   replace(edit @size, 0)
+}
+
+// Goes on splicing the sorted rows into an older order. The result is written to the spare buffer.
+pub fn MergeSort.splice(
+  edit self,
+  edit splice: Splice,
+  order: [Row<K, V>],
+  changed: SlotSet,
+  allowance: Size,
+) -> Size {
+  require @is_done()
+
+  splice.advance(order, changed, @rows[..@size], edit @merged, allowance)
+}
+
+// Like `unload`, but trades the buffer that `splice` wrote to.
+pub fn MergeSort.unload_spliced(edit self, edit buffer: List<Row<K, V>>) {
+  require @is_done(), buffer.size == @rows.size
+  claim identical(buffer, old @merged) and identical(@merged, old buffer)
+  claim @size == 0 and @capacity() == (old self).capacity()
+
+  swap(edit @merged, edit buffer)
+  @merge = Merge.new(0, @width, 0)
+  @size = 0
 }

@@ -43,7 +43,13 @@ pub fn Limits.update_work_for(self, rows: Size, changes: Size) -> Work {
 }
 
 // The state of the round that's running, or else of the last one.
-pub data Progress { is_running: Bool = false, used: Work = Work {}, announced: Work = Work {} }
+pub data Progress {
+  is_running: Bool = false,
+  used: Work = Work {},
+  announced: Work = Work {},
+  // This is false for an ordinary round, even one that was started by asking for an update.
+  is_update: Bool = false,
+}
 
 // How much of the announced total has been used, rounded down. It's 100 when no round is running.
 pub fn Progress.percent(self) -> Int {

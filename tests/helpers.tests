@@ -10,6 +10,8 @@ pub fn put(slot: Size, key: Int) -> Change<Int, Int> { :put(Row { slot, key, val
 
 pub fn keys(table: TestTable) -> List<Int> { table.rows().map(row => row.key) }
 
+pub fn slots(table: TestTable) -> List<Size> { table.rows().map(row => row.slot) }
+
 // Ticks until the running round finishes, and returns how many ticks that took.
 pub fn finish_round(edit table: TestTable) -> Int {
   var ticks = 1

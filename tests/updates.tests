@@ -1,0 +1,88 @@
+import ticksort { Limits, Row, Work }
+import ./helpers { TestTable, finish_round, keys, new_table, put, run_round, slots }
+
+const limits = Limits { slots: 100, waiting: 8, allowance: 10 }
+
+// Asks for an update, and expects the forecast and the announcement to be just this.
+fn ask(edit table: TestTable, steps: Int, ticks: Int, is_update: Bool = true) {
+  expect table.next_update() == Work { steps, ticks }
+  expect table.start_update() == Work { steps, ticks }
+  expect table.progress.is_running and table.progress.is_update == is_update
+}
+
+fn ask_and_finish(edit table: TestTable, steps: Int, ticks: Int, is_update: Bool = true) {
+  ask(edit table, steps, ticks, is_update)
+  expect finish_round(edit table) <= ticks and table.progress.used.steps <= steps
+  expect table.progress.is_update == is_update
+}
+
+// Each of these five goes on with the table that the one before it left.
+fn first_rounds_are_updates(edit table: TestTable) {
+  ask(edit table, steps: 1, ticks: 1)
+  expect table.tick() == :finished and table.rows().is_empty()
+
+  for slot, key in [30, 10, 20] { table.submit(put(slot, key)) }
+  expect table.next_round() == Work { steps: 106, ticks: 11 }
+  ask_and_finish(edit table, steps: 19, ticks: 2)
+  expect slots(table) == [1, 2, 0]
+}
+
+fn ties_go_by_slot(edit table: TestTable) {
+  for change in [put(5, 20), put(0, 20), :remove(1)] { table.submit(change) }
+  ask(edit table, steps: 22, ticks: 3)
+  expect slots(table) == [1, 2, 0]
+  while table.tick() == :working { expect slots(table) == [1, 2, 0] }
+  expect slots(table) == [0, 2, 5] and keys(table) == [20, 20, 20]
+}
+
+fn each_slot_counts_once(edit table: TestTable) {
+  for key in 1..=50 { table.submit(put(2, key)) }
+  table.submit(:remove(9))
+  expect table.submit(put(100, 1)) fails :no_such_slot
+  ask_and_finish(edit table, steps: 14, ticks: 2)
+  expect slots(table) == [0, 5, 2] and keys(table) == [20, 20, 50]
+}
+
+fn each_waiting_change_counts(edit table: TestTable) {
+  ask(edit table, steps: 4, ticks: 1)
+  expect table.start() fails :round_is_running
+  expect table.start_update() fails :round_is_running
+  for change in [put(7, 5), :remove(7), :remove(0), put(0, 60)] { table.submit(change) }
+  for value in 1..=4 { table.submit(:put(Row { slot: 5, key: 15, value })) }
+  expect table.submit(put(1, 1)) fails :waiting_list_is_full
+  expect table.tick() == :finished and slots(table) == [0, 5, 2] and keys(table) == [20, 20, 50]
+
+  ask_and_finish(edit table, steps: 60, ticks: 6)
+  expect slots(table) == [5, 2, 0] and keys(table) == [15, 50, 60] and table.rows()[0].value == 4
+}
+
+fn the_kinds_can_be_mixed(edit table: TestTable) {
+  table.submit(put(9, 1))
+  expect table.start() == Work { steps: 108, ticks: 11 } and not table.progress.is_update
+  _ = finish_round(edit table)
+  table.submit(:remove(2))
+  ask_and_finish(edit table, steps: 9, ticks: 1)
+  expect slots(table) == [9, 5, 0]
+}
+
+test "one table goes through updates of every kind" {
+  var table = new_table(limits)
+  first_rounds_are_updates(edit table)
+  ties_go_by_slot(edit table)
+  each_slot_counts_once(edit table)
+  each_waiting_change_counts(edit table)
+  the_kinds_can_be_mixed(edit table)
+}
+
+test "an ordinary round starts instead, unless an update would announce fewer steps" {
+  var table = new_table(limits)
+  for slot in 0..100 { table.submit(put(slot, -slot)) }
+  ask_and_finish(edit table, steps: 800, ticks: 80, is_update: false)
+  for slot in 0..64 { table.submit(put(slot, slot)) }
+  ask_and_finish(edit table, steps: 741, ticks: 75)
+  for slot in 0..65 { table.submit(put(slot, -slot)) }
+  ask_and_finish(edit table, steps: 800, ticks: 80, is_update: false)
+
+  var one_slot = new_table(Limits { ..limits, slots: 1 })
+  ask_and_finish(edit one_slot, steps: 1, ticks: 1, is_update: false)
+}
