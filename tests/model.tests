@@ -18,7 +18,13 @@ type Model {
   named_slots: Set<Size> = Set(),
 }
 
-type Round { answer: List<Row<Int, Int>>, announced: Work, needed: Work, ticks: Int = 0 }
+type Round {
+  answer: List<Row<Int, Int>>,
+  announced: Work,
+  needed: Work,
+  is_update: Bool,
+  ticks: Int = 0,
+}
 
 fn ceil_log2(n: Int) -> Int {
   var log = 0
@@ -44,6 +50,13 @@ fn Model.next_update(self) -> Work {
   rows = if @round is some(round) { round.answer.size } else { @visible.size }
   changes = if @waiting_count > 0 { @waiting_count } else { @named_slots.size }
   @work_of(min(1 + rows + changes * (4 + ceil_log2(changes)), @next_round().steps))
+}
+
+// The README's formula for what an update really takes. It doesn't look at any key.
+fn Model.update_needs(self) -> Work {
+  fresh = @named_slots.count(slot => @latest.has(slot))
+  gathering = @waiting_count + @named_slots.size
+  @work_of(gathering + fresh * ceil_log2(fresh) + @visible.size + fresh + 1)
 }
 
 fn Model.refusal(self, slot: Size) -> Refusal? {
@@ -77,8 +90,24 @@ fn Model.start(edit self, edit table: TestTable) {
   announced = table.start()
   expect announced == forecast and announced.ticks <= @limits.worst_case().ticks
   expect announced == @next_round()
+  @begin_round(announced, is_update: false)
+}
+
+fn Model.start_update(edit self, edit table: TestTable) {
+  if @round is not none {
+    expect table.start_update() fails :round_is_running
+    return
+  }
+
+  announced = table.start_update()
+  expect announced == @next_update()
+  @begin_round(announced, is_update: announced != @next_round())
+}
+
+fn Model.begin_round(edit self, announced: Work, is_update: Bool) {
   answer = @latest.values().sorted_by(row => (row.key, row.slot))
-  @round = Round { answer, announced, needed: @work_for(answer.size) }
+  needed = if is_update { @update_needs() } else { @work_for(answer.size) }
+  @round = Round { answer, announced, needed, is_update }
   @waiting_count = 0
   @settled_size = answer.size
   @named_slots = Set()
@@ -96,6 +125,7 @@ fn Model.tick(edit self, edit table: TestTable) {
   }
 
   round.ticks += 1
+  expect table.progress.is_update == round.is_update and table.progress.announced == round.announced
   expect table.progress.used.ticks == round.ticks and round.ticks <= round.announced.ticks
   expect table.progress.used.steps <= round.announced.steps
   expect 1 <= steps <= @limits.allowance and (status == :finished or steps == @limits.allowance)
@@ -108,13 +138,19 @@ fn Model.tick(edit self, edit table: TestTable) {
 
 // Slots and keys are few, so that they're often used twice.
 type Small = Int where 0 <= it <= 6
-type Call = put(Small, Small) | remove(Small) | start | tick
+type Call = put(Small, Small) | remove(Small) | start | start_update | tick
+
+// With only a few slots, an ordinary round is nearly always the shorter kind.
+fn limits_for(size: Small, waiting: Small, pace: Small, is_roomy: Bool) -> Limits {
+  Limits { slots: size + if is_roomy { 30 } else { 1 }, waiting, allowance: pace + 1 }
+}
 
 fn Model.call(edit self, edit table: TestTable, call: Call, value: Int) {
   match call {
     :put(slot, key) => @submit(edit table, slot, Row { slot, key: Int(key), value })
     :remove(slot) => @submit(edit table, slot, none)
     :start => @start(edit table)
+    :start_update => @start_update(edit table)
     :tick => @tick(edit table)
   }
 
@@ -146,9 +182,10 @@ test "any calls agree with the model" (
   size: Small,
   waiting: Small,
   pace: Small,
+  is_roomy: Bool,
   calls: List<Call>,
 ) {
-  limits = Limits { slots: size + 1, waiting, allowance: pace + 1 }
+  limits = limits_for(size, waiting, pace, is_roomy)
   var table = new_table(limits), model = Model { limits }
   for value, call in calls { model.call(edit table, call, value) }
   model.settle(edit table)
@@ -159,9 +196,10 @@ test "the blank row makes no difference to any call" (
   size: Small,
   waiting: Small,
   pace: Small,
+  is_roomy: Bool,
   calls: List<Call>,
 ) {
-  limits = Limits { slots: size + 1, waiting, allowance: pace + 1 }
+  limits = limits_for(size, waiting, pace, is_roomy)
   var table = Table.new(limits, blank), model = Model { limits }
   var usual = new_table(limits), usual_model = Model { limits }
   for value, call in calls {
@@ -188,9 +226,10 @@ test "a table that's moved after every call agrees with the model" (
   size: Small,
   waiting: Small,
   pace: Small,
+  is_roomy: Bool,
   calls: List<Call>,
 ) {
-  limits = Limits { slots: size + 1, waiting, allowance: pace + 1 }
+  limits = limits_for(size, waiting, pace, is_roomy)
   var table = new_table(limits), model = Model { limits }
   for value, call in calls {
     model.call(edit table, call, value)
@@ -216,5 +255,26 @@ test "a long run of changes during rounds agrees with the model" {
     model.expect_same(table)
   }
 
+  model.settle(edit table)
+}
+
+test "a long run of both kinds of round agrees with the model" {
+  limits = Limits { slots: each(13, 64, 100), waiting: each(1, 20), allowance: each(1, 3, 40) }
+  var table = new_table(limits), model = Model { limits }, rng = random.new(7), updates = 0
+  for value in 0..4000 {
+    slot = rng.below(limits.slots + 1)
+    match rng.below(20) {
+      0..=2 => model.submit(edit table, slot, Row { slot, key: rng.below(5), value })
+      3 => model.submit(edit table, slot, none)
+      4 if rng.below(4) == 0 => model.start(edit table)
+      4..=7 => model.start_update(edit table)
+      else => model.tick(edit table)
+    }
+
+    model.expect_same(table)
+    updates += Int(table.progress.is_update)
+  }
+
+  expect updates > 0
   model.settle(edit table)
 }

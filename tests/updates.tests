@@ -1,3 +1,4 @@
+import random
 import ticksort { Limits, Row, Work }
 import ./helpers { TestTable, finish_round, keys, new_table, put, run_round, slots }
 
@@ -85,4 +86,55 @@ test "an ordinary round starts instead, unless an update would announce fewer st
 
   var one_slot = new_table(Limits { ..limits, slots: 1 })
   ask_and_finish(edit one_slot, steps: 1, ticks: 1, is_update: false)
+}
+
+test "a busy queue refuses no change, and shows each one within 41 ticks" {
+  set_time_limit(120s)
+  frames_per_put = each(1, 2)
+  var table = new_table(Limits { slots: 4096, waiting: 64, allowance: 200 }), rng = random.new(1)
+  for slot in 0..4000 { table.submit(put(slot, rng.below(1000))) }
+  run_round(edit table)
+
+  // A put's value is its frame. Slots take turns, so each put can be seen before it's replaced.
+  var unseen = List<Row<Int, Int>>(), most_waiting = 0, longest_unseen = 0
+  for frame in 1..=20_000 {
+    if frame % frames_per_put == 0 {
+      row = Row { slot: frame * 7 % 4000, key: rng.below(1000), value: frame }
+      table.submit(:put(row))
+      unseen.push(row)
+    }
+
+    most_waiting = max(most_waiting, table.waiting_count())
+    if table.is_round_due() { _ = table.start_update() }
+    status = table.tick()
+    if unseen.first() is some(row) { longest_unseen = max(longest_unseen, frame - row.value + 1) }
+    if status == :finished { unseen.retain(row => not is_seen(table, row)) }
+  }
+
+  // These are the figures that the README works out.
+  expect longest_unseen == 41 and most_waiting == if frames_per_put == 1 { 21 } else { 11 }
+}
+
+fn is_seen(table: TestTable, row: Row<Int, Int>) -> Bool {
+  at = table.rows().partition_point(other => (other.key, other.slot) < (row.key, row.slot))
+  table.rows().get(at) == row
+}
+
+test "an update after an ordinary round counts only the changes since that started" {
+  var table = new_table(limits)
+  for slot in 0..5 { table.submit(put(slot, -slot)) }
+  _ = table.start()
+  table.submit(put(0, -9))
+  _ = finish_round(edit table)
+  run_round(edit table)
+  table.submit(put(4, 9))
+  ask_and_finish(edit table, steps: 10, ticks: 1)
+  expect slots(table) == [0, 3, 2, 1, 4]
+}
+
+test "the largest allowance finishes an update in one tick" {
+  var table = new_table(Limits { ..limits, allowance: 1 << 56 })
+  for slot, key in [Int.max_value(), Int.min_value()] { table.submit(put(slot, key)) }
+  ask_and_finish(edit table, steps: 11, ticks: 1)
+  expect slots(table) == [1, 0]
 }
