@@ -7,11 +7,12 @@ import ./ticksort { Change, Limits, Progress, Table }
 // A key of several parts, so that the proofs are checked for more than a plain Int.
 type Priority = (u8, Int)
 
-// Starts a round, and ticks as many times as it announced. One of `arrivals` comes before each
-// tick. Whatever they are, readers then see the table as it was at the start, in order.
+// Starts a round of either kind, and ticks as many times as it announced. One of `arrivals` comes
+// before each tick. Whatever they are, readers then see the table as it was at the start, in order.
 pub fn announced_ticks_are_enough(
   edit table: Table<Priority, u32>,
   arrivals: [Change<Priority, u32>],
+  asks_for_update: Bool,
 ) {
   require not table.progress.is_running
   claim not table.progress.is_running
@@ -20,7 +21,7 @@ pub fn announced_ticks_are_enough(
   claim never allocates
   claim never frees
 
-  announced = table.start()
+  announced = if asks_for_update { table.start_update() } else { table.start() }
   for ticks in 0..announced.ticks {
     invariant if table.progress.is_running {
       table.progress.used.ticks == ticks and identical(table.snapshot(), (old table).latest())

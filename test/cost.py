@@ -41,9 +41,11 @@ def measure(plan, row, stages, calls):
     return costs
 
 
-def check(slots, waiting, allowance, stages, calls, row="small_row", keys="mixed", spacing=1):
+def check(slots, waiting, allowance, stages, calls, row="small_row", keys="mixed", spacing=1,
+          is_update=False):
     limits = f"Limits {{ slots: {slots}, waiting: {waiting}, allowance: {allowance} }}"
-    plan = f"Plan {{ limits: {limits}, keys: :{keys}, spacing: {spacing} }}"
+    kind = f"is_update: {json.dumps(is_update)}"
+    plan = f"Plan {{ limits: {limits}, keys: :{keys}, spacing: {spacing}, {kind} }}"
     costs = measure(plan, row, stages, calls)
     for stage, by_call in costs.items():
         compare, copy = by_call["compare_rows"][0], by_call["copy_row"][0]
@@ -94,3 +96,14 @@ check_is_seen(check(8193, 8000, 5, "turning_points", EVERY_CALL), "read_every_ro
 for allowance in (1, 2, 5):
     check_is_seen(check(11, 4, allowance, "every_stage", EVERY_CALL, "wide_value"), "copy_row")
     check_is_seen(check(11, 4, allowance, "every_stage", EVERY_CALL, "wide_key"), "compare_rows")
+
+# The same four checks, for an update. It has long stretches of out-of-date rows too.
+check(129, 65, 3, "every_stage", EVERY_CALL, is_update=True)
+for keys in ("mixed", "rising", "falling", "equal"):
+    for allowance in (1, 7, 500):
+        check(257, 60, allowance, "every_stage", TICK, keys=keys, is_update=True)
+check(1000, 60, 2, "every_stage", TICK, spacing=400, is_update=True)
+check(8193, 2049, 5, "turning_points", EVERY_CALL, is_update=True)
+for allowance in (1, 2, 5):
+    for row in ("wide_value", "wide_key"):
+        check(11, 4, allowance, "every_stage", EVERY_CALL, row, is_update=True)

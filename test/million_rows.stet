@@ -1,4 +1,5 @@
-// Sorts a full table of a million rows twice, while changes fill the waiting list.
+// Sorts a full table of a million rows twice, while changes fill the waiting list. Then works
+// that list in with an update, and then as many changes as an update can take.
 
 import random
 import ticksort { Limits, Row, Table }
@@ -28,4 +29,18 @@ fn main() {
   }
 
   if table.progress.used != limits.worst_case() { panic("the second round is the worst case") }
+
+  // With one more than 833,333 changes, an ordinary round would start instead.
+  for changes in [0, 833_333] {
+    for slot in reverse 0..changes {
+      rows[slot].key = rng.below(5000)
+      table.submit(:put(rows[slot]))
+    }
+
+    announced = table.start_update()
+    while table.tick() == :working {}
+    if not table.progress.is_update { panic("this should have been an update") }
+    if table.progress.used.ticks > announced.ticks { panic("the update took too long") }
+    if table.rows() != rows.sorted_by(row => row.key) { panic("the updated order is wrong") }
+  }
 }

@@ -5,8 +5,8 @@ import ticksort { Change, Limits, Row, Table }
 
 type Keys = mixed | rising | falling | equal
 
-// One slot in every `spacing` has a row.
-data Plan { limits: Limits, keys: Keys = :mixed, spacing: Int = 1 }
+// One slot in every `spacing` has a row. `is_update` is the kind of the second round.
+data Plan { limits: Limits, keys: Keys = :mixed, spacing: Int = 1, is_update: Bool = false }
 
 // These come in order. The first round publishes the rows while the waiting list fills up.
 // `ticked(n)` is after n ticks of the second round, with room for one more change to wait.
@@ -20,6 +20,7 @@ type Call =
   | read_every_row
   | tick
   | start
+  | start_update
   | put
   | remove
   | put_in_no_slot
@@ -46,14 +47,30 @@ pub fn wide_key(slot: Size, key: Int) -> Row<([Int; 500], Int), ()> {
 }
 
 pub fn every_stage(plan: Plan) -> List<Stage> {
-  with_ticks(List.filled_by(plan.limits.worst_case().ticks + 1, ticks => ticks))
+  limits = plan.limits
+  most = if plan.is_update {
+    limits.update_work_for(limits.slots, limits.waiting)
+  } else {
+    limits.worst_case()
+  }
+
+  with_ticks(List.filled_by(most.ticks + 1, ticks => ticks))
 }
 
 // For a full table, the stages just before each phase or pass of a round begins or ends.
 pub fn turning_points(plan: Plan) -> List<Stage> {
   limits = plan.limits
-  var ticks: List<Int> = [0]
-  for step in limits.waiting..=limits.worst_case().steps by limits.slots {
+  var steps = List<Int>(), ticks: List<Int> = [0]
+  if plan.is_update {
+    // Each phase before the splice takes a step for each change, and the update saves one of those.
+    last = limits.update_work_for(limits.slots, limits.waiting).steps - limits.waiting
+    for step in limits.waiting..last - limits.slots by limits.waiting { steps.push(step) }
+    steps.push(last)
+  } else {
+    for step in limits.waiting..=limits.worst_case().steps by limits.slots { steps.push(step) }
+  }
+
+  for step in steps {
     ticks.push_unique(max(step - 1, 0) / limits.allowance)
     ticks.push_unique(step / limits.allowance)
   }
@@ -85,6 +102,7 @@ pub fn call_at<K: Plain + Ordered + Key, V: Plain>(
     :read_every_row => _ = table.rows().count(row => row.slot > 0)
     :tick => _ = table.tick()
     :start => _ = table.start() catch _ {}
+    :start_update => _ = table.start_update() catch _ {}
     :put => table.submit(put) catch _ {}
     :remove => table.submit(:remove(limits.slots / 2)) catch _ {}
     :put_in_no_slot => table.submit(stray) catch _ {}
@@ -124,7 +142,11 @@ fn table_at<K: Plain + Ordered + Key, V: Plain>(
   while table.tick() == :working {}
   :ticked(ticks) = stage else return table
 
-  _ = table.start()
+  _ = if plan.is_update { table.start_update() } else { table.start() }
+  if table.progress.is_update != plan.is_update {
+    panic("the plan has too many changes for an update")
+  }
+
   fill(edit table, plan, row_for, plan.limits.waiting - 1)
   for _ in 0..ticks { _ = table.tick() }
   table

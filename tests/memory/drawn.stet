@@ -57,6 +57,17 @@ fn use_table<K: Plain + Ordered + Key, V: Plain>(
     while table.tick() == :working {}
     check_growth(data_kb() - kb_when_made, slack_kb)
   }
+
+  // The first of these takes the waiting list. The others have few enough changes to be updates.
+  for _ in 0..4 {
+    _ = table.start_update()
+    while table.tick() == :working {}
+    for _ in 0..limits.slots / 8 {
+      table.submit(:put(row_for(rng.below(limits.slots), u8(rng.below(256)))))
+    }
+
+    check_growth(data_kb() - kb_when_made, slack_kb)
+  }
 }
 
 fn main() {

@@ -91,6 +91,29 @@ fn filled_late() {
   fill_and_sort_three_times(edit table, kb_when_made, mixed_row)
 }
 
+fn updated_row(slot: Size) -> Row<Int, Int> {
+  if slot % 1000 == 7 { Row { slot, key: slot % 13, value: -1 } } else { mixed_row(slot) }
+}
+
+fn updated() {
+  var table = Table.new(no_waiting, zeros)
+  kb_when_made = resident_kb()
+  fill(edit table, mixed_row)
+  _ = table.start()
+  finish(edit table, full_round)
+
+  for slot in reverse 0..1000 { table.submit(:put(updated_row(slot * 1000 + 7))) }
+  expected = Work { steps: 1_014_001, ticks: 1015 }
+  if table.next_round() != full_round { panic("an ordinary round should sort every row") }
+  if no_waiting.update_work_for(slots, 1000) != expected { panic("the limits give other figures") }
+  if table.next_update() != expected { panic("the forecast has other figures") }
+  if table.start_update() != expected { panic("the update announced other figures") }
+  while table.tick() == :working {}
+  if table.progress.used != Work { steps: 1_012_001, ticks: 1013 } { panic("it took other steps") }
+  check_no_growth(kb_when_made)
+  check_order(table.rows(), updated_row)
+}
+
 type Craft { table: Table<Int, Int> }
 
 fn moved() {
@@ -116,6 +139,7 @@ fn main() {
     "filled_late" => filled_late()
     "byte_keys" => full_table(byte_row(0), byte_row)
     "moved" => moved()
+    "updated" => updated()
     else => panic("there's no such case")
   }
 }
