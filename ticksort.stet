@@ -136,7 +136,7 @@ spec fn Table.most_steps_left(self) -> Int {
     }
 
     changed = @slots.changed.size + @round_changes.size()
-    return @round_changes.size() + 2 * changed + steps_in_passes(1, changed) + @published_size + 1
+    return @round_changes.size() + 3 * changed + steps_in_passes(1, changed) + @published_size + 1
   }
 
   if @gathered == @limits.slots { return @sort.steps_left() }
@@ -408,7 +408,7 @@ pub fn Table.tick(edit self) -> Status {
   var is_finished = false
   if @progress.is_update {
     order = @published[..@published_size]
-    steps += @update.advance(@slots, edit @sort, order, @limits.allowance - steps)
+    steps += @update.advance(edit @slots, edit @sort, order, @limits.allowance - steps)
 
     // Publishing takes a step, so that even an update with nothing to do takes one.
     is_finished = steps < @limits.allowance
@@ -422,6 +422,9 @@ pub fn Table.tick(edit self) -> Status {
       proof slots.gathering_in_parts(@slots.contents(), @gathered, @gathered + count)
       proof slots.gathered_slots_differ(@slots.contents()[..@gathered + count])
       @sort.load(@slots.look_at(@gathered, @gathered + count))
+
+      // No more slots have changed than there are, so the same steps can settle them all.
+      @slots.settle(min(count, @slots.changed.size))
       @gathered += count
       steps += count
     }
@@ -435,7 +438,6 @@ pub fn Table.tick(edit self) -> Status {
   @progress.used.ticks += 1
   if not is_finished { return :working }
 
-  @slots.settle()
   @progress.is_running = false
   :finished
 }

@@ -1,5 +1,5 @@
 type SmallSlot = Int where 0 <= it <= 4
-type Call = add(SmallSlot) | clear
+type Call = add(SmallSlot) | pop
 
 test "any calls agree with a plain list" (calls: List<Call>) {
   var set = SlotSet.new(5), plain = List<Size>()
@@ -9,10 +9,7 @@ test "any calls agree with a plain list" (calls: List<Call>) {
         set.add(slot)
         plain.push_unique(slot)
       }
-      :clear => {
-        set.clear()
-        plain.clear()
-      }
+      :pop => if plain.pop() is not none { set.pop() }
     }
 
     expect List.filled_by(set.size, at => set.member(at)) == plain
@@ -20,10 +17,10 @@ test "any calls agree with a plain list" (calls: List<Call>) {
   }
 }
 
-test "a slot's old place doesn't count once another slot has it" {
+test "a full set can be added to, emptied and used again" {
   var set = SlotSet.new(3)
-  for slot in [0, 1, 2] { set.add(slot) }
-  set.clear()
+  for slot in [0, 1, 2, 1] { set.add(slot) }
+  for _ in 0..3 { set.pop() }
   set.add(2)
   expect set.has(2) and not set.has(0) and not set.has(1)
 }

@@ -47,7 +47,8 @@ pub type Slots<K: Plain + Ordered + Key, V: Plain> {
   // This is private so that other modules have to call `look_at`, which claims can count.
   rows: List<Row<K, V>?>,
   pub readonly filled: Size,
-  // The slots that changes have named since the last round finished, and what each slot held then.
+  // The slots that changes have named since a round last settled them, and what each slot held
+  // then.
   pub readonly changed: SlotSet,
   settled: ProofOnly<List<Row<K, V>?>>,
 }
@@ -138,10 +139,13 @@ pub fn Slots.apply(edit self, change: Change<K, V>) {
   }
 }
 
-// Forgets which slots have changed, now that readers have an order with all of their changes.
-pub fn Slots.settle(edit self) {
-  claim identical(@rows, old @rows) and identical(@settled, @rows) and @changed.size == 0
+// Forgets that this many of the changed slots have changed, since a round has taken their rows.
+// Each of them is one step.
+pub fn Slots.settle(edit self, count: Size) {
+  require count <= @changed.size
+  claim identical(@rows, old @rows) and identical(@settled, @rows) and @filled == old @filled
+  claim @changed.size == old @changed.size - count and SlotSet.pop.calls.size == count
 
-  @changed.clear()
+  for _ in 0..count { @changed.pop() }
   @settled = proof_only(@rows)
 }

@@ -1,5 +1,5 @@
 // What an update does once its changes have been applied. It gathers the rows of the changed slots,
-// sorts just those, and splices them into the last finished order.
+// sorts just those, splices them into the last finished order, and forgets that they had changed.
 
 import ./row { Row, is_ordered, rows_in }
 import ./slots { Slots }
@@ -10,9 +10,12 @@ pub type Update {
   // How many of the changed slots have been copied into the sort.
   gathered: Size,
   splice: Splice,
+  is_spliced: Bool,
 }
 
-pub fn Update.new() -> Update { Update { gathered: 0, splice: Splice.new() } }
+pub fn Update.new() -> Update {
+  Update { gathered: 0, splice: Splice.new(), is_spliced: false }
+}
 
 pub spec fn Update.has_begun(self) -> Bool { @gathered > 0 or @splice != Splice.new() }
 
@@ -22,14 +25,35 @@ pub spec fn Update.steps_left<K: Plain + Ordered + Key, V: Plain>(
   sort: MergeSort<K, V>,
   order_size: Int,
 ) -> Int {
+  if @is_spliced { return slots.changed.size }
   fresh_size = rows_in(slots.changed_contents()).size
   ungathered = slots.changed.size - @gathered
   sorting = if ungathered > 0 { steps_in_passes(1, fresh_size) } else { sort.steps_left() }
-  ungathered + sorting + order_size + fresh_size - @splice.steps_taken()
+  ungathered + sorting + order_size + fresh_size - @splice.steps_taken() + slots.changed.size
 }
 
 // Takes as many steps as are allowed and needed, and returns how many that was.
 pub fn Update.advance<K: Plain + Ordered + Key, V: Plain>(
+  edit self,
+  edit slots: Slots<K, V>,
+  edit sort: MergeSort<K, V>,
+  order: [Row<K, V>],
+  allowance: Size,
+) -> Size {
+  var steps = 0
+  if not @is_spliced {
+    steps = @build_order(slots, edit sort, order, allowance)
+    if steps == allowance { return steps }
+    @is_spliced = true
+  }
+
+  count = min(allowance - steps, slots.changed.size)
+  slots.settle(count)
+  steps + count
+}
+
+// The same, for the phases up to the end of the splice.
+fn Update.build_order<K: Plain + Ordered + Key, V: Plain>(
   edit self,
   slots: Slots<K, V>,
   edit sort: MergeSort<K, V>,

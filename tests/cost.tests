@@ -62,10 +62,11 @@ pub fn turning_points(plan: Plan) -> List<Stage> {
   limits = plan.limits
   var steps = List<Int>(), ticks: List<Int> = [0]
   if plan.is_update {
-    // Each phase before the splice takes a step for each change, and the update saves one of those.
-    last = limits.update_work_for(limits.slots, limits.waiting).steps - limits.waiting
-    for step in limits.waiting..last - limits.slots by limits.waiting { steps.push(step) }
-    steps.push(last)
+    // Each phase or pass takes a step for each change, and the splice also one for each row.
+    last = limits.update_work_for(limits.slots, limits.waiting).steps
+    spliced = last - 1 - limits.waiting
+    for step in limits.waiting..spliced - limits.slots by limits.waiting { steps.push(step) }
+    steps.extend([spliced, last])
   } else {
     for step in limits.waiting..=limits.worst_case().steps by limits.slots { steps.push(step) }
   }

@@ -55,8 +55,9 @@ fn Model.next_update(self) -> Work {
 // The README's formula for what an update really takes. It doesn't look at any key.
 fn Model.update_needs(self) -> Work {
   fresh = @named_slots.count(slot => @latest.has(slot))
-  gathering = @waiting_count + @named_slots.size
-  @work_of(gathering + fresh * ceil_log2(fresh) + @visible.size + fresh + 1)
+  @work_of(
+    1 + @visible.size + @waiting_count + 2 * @named_slots.size + fresh * (1 + ceil_log2(fresh))
+  )
 }
 
 fn Model.refusal(self, slot: Size) -> Refusal? {

@@ -109,9 +109,17 @@ fn updated() {
   if table.next_update() != expected { panic("the forecast has other figures") }
   if table.start_update() != expected { panic("the update announced other figures") }
   while table.tick() == :working {}
-  if table.progress.used != Work { steps: 1_012_001, ticks: 1013 } { panic("it took other steps") }
+  if table.progress.used != Work { steps: 1_013_001, ticks: 1014 } { panic("it took other steps") }
   check_no_growth(kb_when_made)
   check_order(table.rows(), updated_row)
+}
+
+// A slot has four rows of 24 bytes, and may have 16 bytes more.
+fn size_when_made() {
+  kb_before = resident_kb()
+  table = Table.new(no_waiting, zeros)
+  check_growth(resident_kb() - kb_before, slack_kb: slots * (4 * 24 + 16) / 1024)
+  if not table.rows().is_empty() { panic("a new table should have no rows") }
 }
 
 type Craft { table: Table<Int, Int> }
@@ -140,6 +148,7 @@ fn main() {
     "byte_keys" => full_table(byte_row(0), byte_row)
     "moved" => moved()
     "updated" => updated()
+    "size_when_made" => size_when_made()
     else => panic("there's no such case")
   }
 }
