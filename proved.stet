@@ -1,6 +1,7 @@
 // Laws about several calls. This file is only here for its proofs, and can't be imported.
 
 import ./src/row { Row, is_ordered, rows_in }
+import ./src/slot_set { SlotSet }
 import ./src/slots { Slots }
 import ./ticksort { Change, Limits, Progress, Table }
 
@@ -49,6 +50,8 @@ pub fn reading_takes_no_steps(
 ) {
   claim Row.is_before.calls.size + Row.move_to.calls.size + Slots.apply.calls.size == 0
   claim never uses Slots.look_at
+  claim never uses Slots.look_at_changed
+  claim never uses SlotSet.pop
   claim terminates
   claim never panics
   claim never allocates

@@ -13,7 +13,9 @@ must not panic
 
 import ./src/changes { ChangeList, after_changes }
 import ./src/memory { resident_list }
+import ./src/ordinary { Ordinary }
 import ./src/row { is_ordered, rows_in }
+import ./src/slot_set { SlotSet }
 import ./src/slots { Slots }
 import ./src/sort { MergeSort, more_rows_take_more_steps, steps_in_passes }
 import ./src/update { Update }
@@ -52,8 +54,8 @@ pub unique type Table<K: Plain + Ordered + Key, V: Plain> {
   // `start` swaps these two, so the whole waiting list is free again as soon as a round starts.
   waiting: ChangeList<K, V>,
   round_changes: ChangeList<K, V>,
-  // How many slots an ordinary round has copied into `sort`.
-  gathered: Size,
+  // How far a round of each kind has got. `progress` says which kind is running.
+  ordinary: Ordinary,
   update: Update,
   sort: MergeSort<K, V>,
   // The last finished order is the first `published_size` of these.
@@ -77,7 +79,10 @@ pub unique type Table<K: Plain + Ordered + Key, V: Plain> {
 
   // Only the changed slots differ from what readers see. Between rounds, the changes are either all
   // waiting or all made.
-  claim is_permutation(@published[..@published_size], rows_in(@slots.settled_contents()))
+  claim if not @progress.is_running or (@progress.is_update and @round_changes.size() > 0) {
+    is_permutation(@published[..@published_size], rows_in(@slots.settled_contents()))
+  }
+
   claim @progress.is_running or @waiting.size() == 0 or @slots.changed.size == 0
 
   // The buffers have the sizes that the limits give.
@@ -85,21 +90,20 @@ pub unique type Table<K: Plain + Ordered + Key, V: Plain> {
   claim @published.size == @limits.slots
   claim @waiting.capacity() == @limits.waiting and @round_changes.capacity() == @limits.waiting
   claim @waiting.fits(@limits.slots) and @round_changes.fits(@limits.slots)
-  claim not @waiting.is_partly_applied() and @gathered <= @limits.slots
+  claim not @waiting.is_partly_applied()
 
-  // The phases come in order: apply the changes, gather the rows, and sort them.
-  claim @round_changes.size() == 0 or (@progress.is_running and @gathered == 0)
-  claim @progress.is_running or @sort.size == 0
-  claim if @progress.is_running and not @progress.is_update {
-    @sort.size == @slots.contents()[..@gathered].count(slot => slot is not none)
+  // The phases come in order: apply the changes, and then put the rows in order.
+  claim @round_changes.size() == 0 or (@progress.is_running and @ordinary.gathered == 0)
+  claim (@progress.is_running and @round_changes.size() == 0) or @sort.size == 0
+  claim (@progress.is_running and @round_changes.size() == 0 and @progress.is_update)
+    or @update.is_new()
+  claim if @progress.is_running and not @progress.is_update { @ordinary.fits(@slots, @sort) }
+  claim if @progress.is_running and @progress.is_update {
+    @update.fits(@slots, @sort, @published[..@published_size])
   }
 
-  claim if @progress.is_running and not @progress.is_update {
-    if @gathered < @limits.slots {
-      identical(@sort.contents(), rows_in(@slots.contents()[..@gathered]))
-    } else {
-      is_permutation(@sort.contents(), rows_in(@slots.contents()))
-    }
+  claim if @progress.is_running and @progress.is_update {
+    @update.is_on_track(@slots, @sort, @published[..@published_size])
   }
 
   // What's left of a round fits in what's left of its total.
@@ -129,19 +133,19 @@ pub spec fn Table.change_count(self) -> Size {
 }
 
 spec fn Table.most_steps_left(self) -> Int {
+  pending = @round_changes.size()
   if @progress.is_update {
-    // Publishing is the one step more.
-    if @round_changes.size() == 0 {
+    // The one step more is for publishing.
+    if pending == 0 {
       return @update.steps_left(@slots, @sort, @published_size) + 1
     }
 
-    changed = @slots.changed.size + @round_changes.size()
-    return @round_changes.size() + 3 * changed + steps_in_passes(1, changed) + @published_size + 1
+    changed = @slots.changed.size + pending
+    return pending + @published_size + 3 * changed + steps_in_passes(1, changed) + 1
   }
 
-  if @gathered == @limits.slots { return @sort.steps_left() }
-  rows = min(@slots.filled + @round_changes.size(), @limits.slots)
-  @round_changes.size() + @limits.slots - @gathered + steps_in_passes(1, rows)
+  if pending == 0 { return @ordinary.steps_left(@slots, @sort) }
+  pending + @limits.slots + steps_in_passes(1, min(@slots.filled + pending, @limits.slots))
 }
 
 // Makes an empty table, with all the memory that it will ever use already resident. `blank` is any
@@ -161,7 +165,7 @@ pub fn Table.new(limits: Limits, blank: Row<K, V>) -> Table<K, V> {
     slots: Slots.new(limits.slots, blank),
     waiting: ChangeList.new(limits.waiting),
     round_changes: ChangeList.new(limits.waiting),
-    gathered: 0,
+    ordinary: Ordinary.new(),
     update: Update.new(),
     sort: MergeSort.new(limits.slots, blank),
     published: resident_list(limits.slots, blank),
@@ -205,6 +209,8 @@ pub fn Table.submit(edit self, change: Change<K, V>) fails Refusal {
   claim row.Row.is_before.calls.size == 0 and row.Row.move_to.calls.size == 0
   claim Slots.apply.calls.size + ChangeList.push.calls.size <= 1
   claim never uses Slots.look_at
+  claim never uses Slots.look_at_changed
+  claim never uses SlotSet.pop
   claim terminates
   claim never panics
   claim never allocates
@@ -269,13 +275,14 @@ pub fn Table.next_update(self) -> Work {
       or (result.steps >= update_then.steps and result.ticks >= update_then.ticks)
   }
 
+  proof changes.each_change_adds_at_most_a_row(@slots.contents(), @round_changes.pending())
   update_work = if @progress.is_running {
     // Any change that the round hasn't applied yet may add a row.
     rows = min(@slots.filled + @round_changes.size(), @limits.slots)
     @limits.update_work_for(rows, changes: @waiting.size())
   } else {
-    changes = if @waiting.size() > 0 { @waiting.size() } else { @slots.changed.size }
-    @limits.update_work_for(@published_size, changes)
+    count = if @waiting.size() > 0 { @waiting.size() } else { @slots.changed.size }
+    @limits.update_work_for(@published_size, changes: count)
   }
 
   ordinary_work = @next_round()
@@ -302,6 +309,8 @@ pub fn Table.start(edit self) -> Work fails Refusal {
   // It takes no steps.
   claim row.Row.is_before.calls.size + row.Row.move_to.calls.size + Slots.apply.calls.size == 0
   claim never uses Slots.look_at
+  claim never uses Slots.look_at_changed
+  claim never uses SlotSet.pop
   claim never uses ChangeList.push
   claim terminates
   claim never panics
@@ -311,7 +320,8 @@ pub fn Table.start(edit self) -> Work fails Refusal {
   if @progress.is_running { fail :round_is_running }
   @progress = Progress { is_running: true, announced: @next_round() }
   swap(edit @waiting, edit @round_changes)
-  @gathered = 0
+  @ordinary = Ordinary.new()
+  proof @ordinary.can_begin(@slots, @sort)
   @has_new_changes = false
   @progress.announced
 }
@@ -342,6 +352,8 @@ pub fn Table.start_update(edit self) -> Work fails Refusal {
   // It takes no steps.
   claim row.Row.is_before.calls.size + row.Row.move_to.calls.size + Slots.apply.calls.size == 0
   claim never uses Slots.look_at
+  claim never uses Slots.look_at_changed
+  claim never uses SlotSet.pop
   claim never uses ChangeList.push
   claim terminates
   claim never panics
@@ -350,6 +362,7 @@ pub fn Table.start_update(edit self) -> Work fails Refusal {
 
   announced = @next_update()
   ordinary = @start()
+  proof @update.can_begin(@slots, @sort, @published[..@published_size])
   @progress = Progress { is_running: true, announced, is_update: announced.steps < ordinary.steps }
   announced
 }
@@ -390,6 +403,15 @@ pub fn Table.tick(edit self) -> Status {
     to - from <= @progress.used.steps - old @progress.used.steps
   }
 
+  // An update looks at slots one at a time instead, and no step clears more than one slot's mark.
+  claim if @progress.is_update { Slots.look_at never called }
+  claim if not @progress.is_update {
+    Slots.look_at_changed never called and SlotSet.has never called
+  }
+
+  claim Slots.look_at_changed.calls.size + SlotSet.has.calls.size + SlotSet.pop.calls.size
+    <= @progress.used.steps - old @progress.used.steps
+
   claim terminates
   claim never panics
   claim never allocates
@@ -399,15 +421,16 @@ pub fn Table.tick(edit self) -> Status {
 
   // Each phase either ends or uses up the allowance, so none begins before the one above has ended.
   var steps = @round_changes.apply_to(edit @slots, @limits.allowance)
-  proof more_rows_take_more_steps(
-    1,
-    min(@slots.filled + @round_changes.size(), @limits.slots),
-    min(old @slots.filled + (old @round_changes).size(), @limits.slots),
-  )
-
   var is_finished = false
   if @progress.is_update {
     order = @published[..@published_size]
+    proof if (old @round_changes).size() > 0 { @update.can_begin(@slots, @sort, order) }
+    proof more_rows_take_more_steps(
+      1,
+      @slots.changed.size + @round_changes.size(),
+      old @slots.changed.size + (old @round_changes).size(),
+    )
+
     steps += @update.advance(edit @slots, edit @sort, order, @limits.allowance - steps)
 
     // Publishing takes a step, so that even an update with nothing to do takes one.
@@ -417,20 +440,15 @@ pub fn Table.tick(edit self) -> Status {
       steps += 1
     }
   } else {
-    if @gathered < @limits.slots {
-      count = min(@limits.allowance - steps, @limits.slots - @gathered)
-      proof slots.gathering_in_parts(@slots.contents(), @gathered, @gathered + count)
-      proof slots.gathered_slots_differ(@slots.contents()[..@gathered + count])
-      @sort.load(@slots.look_at(@gathered, @gathered + count))
+    proof if (old @round_changes).size() > 0 { @ordinary.can_begin(@slots, @sort) }
+    proof more_rows_take_more_steps(
+      1,
+      min(@slots.filled + @round_changes.size(), @limits.slots),
+      min(old @slots.filled + (old @round_changes).size(), @limits.slots),
+    )
 
-      // No more slots have changed than there are, so the same steps can settle them all.
-      @slots.settle(min(count, @slots.changed.size))
-      @gathered += count
-      steps += count
-    }
-
-    steps += @sort.advance(@limits.allowance - steps)
-    is_finished = @gathered == @limits.slots and @sort.is_done()
+    steps += @ordinary.advance(edit @slots, edit @sort, @limits.allowance - steps)
+    is_finished = @ordinary.gathered == @limits.slots and @sort.is_done()
     if is_finished { @published_size = @sort.unload(edit @published) }
   }
 

@@ -58,14 +58,23 @@ pub type Slots<K: Plain + Ordered + Key, V: Plain> {
   claim every at in 0..@rows.size {
     @changed.items().has(at) or identical(@rows[at], @settled[at])
   }
+  claim @changed.size > 0 or identical(@rows, @settled)
 
 pub spec fn Slots.contents(self) -> [Row<K, V>?] { @rows }
 
 pub spec fn Slots.settled_contents(self) -> [Row<K, V>?] { @settled }
 
 // What the changed slots hold, in the order that they were first changed.
-pub spec fn Slots.changed_contents(self) -> [Row<K, V>?] {
-  @changed.items().map(slot => @rows.get(slot) else none)
+pub spec fn Slots.changed_contents(self) -> [Row<K, V>?] { picked(@rows, @changed.items()) }
+
+// What the slots with these numbers hold.
+pub spec fn picked<K: Plain + Ordered + Key, V: Plain>(
+  slots: [Row<K, V>?],
+  numbers: [Size],
+) -> [Row<K, V>?] {
+  claim result.size == numbers.size
+
+  numbers.map(number => if number < slots.size { slots[number] } else { none })
 }
 
 pub spec fn are_in_place<K: Plain + Ordered + Key, V: Plain>(slots: [Row<K, V>?]) -> Bool {
@@ -102,6 +111,8 @@ pub fn Slots.new(count: Size, blank: Row<K, V>) -> Slots<K, V> {
   Slots { settled: proof_only(rows), rows, filled: 0, changed: SlotSet.new(count) }
 }
 
+pub fn Slots.size(self) -> Size { @rows.size }
+
 // Lends the slots in from..to. Each of them is one step.
 pub fn Slots.look_at(self, from: Size, to: Size) -> [Row<K, V>?] {
   require from <= to <= @rows.size
@@ -124,7 +135,7 @@ pub fn Slots.apply(edit self, change: Change<K, V>) {
   require change.slot() < @rows.size
   claim identical(@rows, change.made_to(old @rows)) and @filled <= old @filled + 1
   claim @changed.items() == change.added_to((old @changed).items())
-  claim identical(@settled, old @settled)
+  claim identical(@settled, old @settled) and @changed.size <= old @changed.size + 1
 
   @changed.add(change.slot())
   match change {
@@ -146,6 +157,6 @@ pub fn Slots.settle(edit self, count: Size) {
   claim identical(@rows, old @rows) and identical(@settled, @rows) and @filled == old @filled
   claim @changed.size == old @changed.size - count and SlotSet.pop.calls.size == count
 
-  for _ in 0..count { @changed.pop() }
   @settled = proof_only(@rows)
+  for _ in 0..count { @changed.pop() }
 }

@@ -23,7 +23,14 @@ pub type MergeSort<K: Plain + Ordered + Key, V: Plain> {
 pub spec fn MergeSort.contents(self) -> [Row<K, V>] { @rows[..@size] }
 
 // The second buffer, which the sort has no use for once it's done.
-pub spec fn MergeSort.spare(self) -> [Row<K, V>] { @merged }
+pub spec fn MergeSort.spare(self) -> [Row<K, V>] {
+  claim result.size == @capacity()
+
+  @merged
+}
+
+// This is `is_done` for a `proved require`, which mustn't call ordinary code.
+pub spec fn MergeSort.has_no_pass_left(self) -> Bool { @width >= @size }
 
 // The input is in runs, and the output so far is the start of what a whole pass would give.
 spec fn is_pass_on_track<K: Plain + Ordered + Key, V: Plain>(
@@ -210,6 +217,7 @@ pub fn MergeSort.splice(
   allowance: Size,
 ) -> Size {
   require @is_done()
+  proved require splice.fits(order, changed.items(), @size, @capacity())
 
   splice.advance(order, changed, @rows[..@size], edit @merged, allowance)
 }

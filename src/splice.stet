@@ -23,6 +23,21 @@ pub spec fn unchanged_rows<K: Plain + Ordered + Key, V: Plain>(
   rows.filter(row => not changed.has(row.slot))
 }
 
+proof fn first_unchanged_row<K: Plain + Ordered + Key, V: Plain>(
+  rows: [Row<K, V>],
+  changed: [Size],
+) {
+  require rows.size > 0
+
+  spec rest = unchanged_rows(rows[1..], changed)
+  claim identical(
+    unchanged_rows(rows, changed),
+    if changed.has(rows[0].slot) { rest } else { [rows[0]] + rest },
+  )
+}
+
+pub spec fn Splice.is_new(self) -> Bool { @next_old == 0 and @next_fresh == 0 and @size == 0 }
+
 pub spec fn Splice.steps_taken(self) -> Int { @next_old + @next_fresh }
 
 // The cursors are in range, and the whole result fits in a buffer of this size.
@@ -73,13 +88,31 @@ pub fn Splice.advance<K: Plain + Ordered + Key, V: Plain>(
   claim @fits(order, changed.items(), fresh.size, to.size)
   claim result == min(allowance, order.size + fresh.size - (old self).steps_taken())
   claim @steps_taken() == (old self).steps_taken() + result
-  claim if result == 0 { self == old self }
+  claim if was_on_track and result < allowance {
+    identical(to[..@size], merged(unchanged_rows(order, changed.items()), fresh))
+  }
+
   claim Row.is_before.calls.size <= result and Row.move_to.calls.size <= result
   claim SlotSet.has.calls.size <= result
 
   steps = min(allowance, order.size - @next_old + fresh.size - @next_fresh)
   var next_old = @next_old, next_fresh = @next_fresh, size = @size
-  for _ in 0..steps {
+  for taken in 0..steps {
+    invariant next_old + next_fresh == @steps_taken() + taken
+    invariant Splice { next_old, next_fresh, size }.fits(
+      order,
+      changed.items(),
+      fresh.size,
+      to.size,
+    )
+    invariant if was_on_track {
+      Splice { next_old, next_fresh, size }.is_on_track(order, changed.items(), fresh, to)
+    }
+
+    invariant Row.is_before.calls.size <= taken and Row.move_to.calls.size <= taken
+    invariant SlotSet.has.calls.size <= taken
+
+    proof if next_old < order.size { first_unchanged_row(order[next_old..], changed.items()) }
     has_old = next_old < order.size
     if has_old and changed.has(order[next_old].slot) {
       next_old += 1

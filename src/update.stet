@@ -1,9 +1,11 @@
 // What an update does once its changes have been applied. It gathers the rows of the changed slots,
 // sorts just those, splices them into the last finished order, and forgets that they had changed.
 
+import ./changed_rows { picked_slots_differ, splicing_keeps_order, splicing_keeps_rows }
 import ./row { Row, is_ordered, rows_in }
-import ./slots { Slots }
-import ./sort { MergeSort, steps_in_passes }
+import ./slot_set { SlotSet }
+import ./slots { Slots, picked }
+import ./sort { MergeSort, more_rows_take_more_steps, steps_in_passes }
 import ./splice { Splice }
 
 pub type Update {
@@ -17,7 +19,79 @@ pub fn Update.new() -> Update {
   Update { gathered: 0, splice: Splice.new(), is_spliced: false }
 }
 
-pub spec fn Update.has_begun(self) -> Bool { @gathered > 0 or @splice != Splice.new() }
+pub spec fn Update.is_new(self) -> Bool { @gathered == 0 and @splice.is_new() and not @is_spliced }
+
+// The phases come in order, and each has room for its output. This compares no keys, so that it can
+// be a `proved require`.
+pub spec fn Update.fits<K: Plain + Ordered + Key, V: Plain>(
+  self,
+  slots: Slots<K, V>,
+  sort: MergeSort<K, V>,
+  order: [Row<K, V>],
+) -> Bool {
+  opaque
+
+  if sort.capacity() != slots.contents().size { return false }
+  if @is_spliced {
+    return sort.has_no_pass_left() and @splice.size <= sort.capacity()
+  }
+
+  fresh = rows_in(slots.changed_contents())
+  is_permutation(order, rows_in(slots.settled_contents()))
+    and @splice.fits(order, slots.changed.items(), fresh.size, sort.capacity())
+    and @gathered <= slots.changed.size
+    and if @gathered < slots.changed.size {
+      identical(sort.contents(), rows_in(slots.changed_contents()[..@gathered]))
+        and @splice.is_new()
+    } else {
+      is_permutation(sort.contents(), fresh) and (sort.has_no_pass_left() or @splice.is_new())
+    }
+}
+
+// What has been written is the start of the new order, or once it's spliced, all of it.
+pub spec fn Update.is_on_track<K: Plain + Ordered + Key, V: Plain>(
+  self,
+  slots: Slots<K, V>,
+  sort: MergeSort<K, V>,
+  order: [Row<K, V>],
+) -> Bool {
+  opaque
+
+  if @is_spliced { return @has_new_order(slots, sort) }
+  is_ordered(order)
+    and (@splice.is_new()
+      or @splice.is_on_track(order, slots.changed.items(), sort.contents(), sort.spare()))
+}
+
+spec fn Update.has_new_order<K: Plain + Ordered + Key, V: Plain>(
+  self,
+  slots: Slots<K, V>,
+  sort: MergeSort<K, V>,
+) -> Bool {
+  @splice.size <= sort.capacity()
+    and is_ordered(sort.spare()[..@splice.size])
+    and is_permutation(sort.spare()[..@splice.size], rows_in(slots.contents()))
+}
+
+// An update that has taken no step is ready for any changes to the slots.
+pub proof fn Update.can_begin<K: Plain + Ordered + Key, V: Plain>(
+  self,
+  slots: Slots<K, V>,
+  sort: MergeSort<K, V>,
+  order: [Row<K, V>],
+) {
+  require @is_new(), sort.size == 0, sort.capacity() == slots.contents().size
+  require is_permutation(order, rows_in(slots.settled_contents()))
+
+  spec changed = slots.changed.size
+  claim @fits(slots, sort, order)
+  claim if is_ordered(order) { @is_on_track(slots, sort, order) }
+  claim @steps_left(slots, sort, order.size)
+    <= order.size + 3 * changed + steps_in_passes(1, changed)
+
+  splicing_keeps_rows(slots, order)
+  more_rows_take_more_steps(1, rows_in(slots.changed_contents()).size, changed)
+}
 
 pub spec fn Update.steps_left<K: Plain + Ordered + Key, V: Plain>(
   self,
@@ -25,6 +99,8 @@ pub spec fn Update.steps_left<K: Plain + Ordered + Key, V: Plain>(
   sort: MergeSort<K, V>,
   order_size: Int,
 ) -> Int {
+  opaque
+
   if @is_spliced { return slots.changed.size }
   fresh_size = rows_in(slots.changed_contents()).size
   ungathered = slots.changed.size - @gathered
@@ -40,6 +116,32 @@ pub fn Update.advance<K: Plain + Ordered + Key, V: Plain>(
   order: [Row<K, V>],
   allowance: Size,
 ) -> Size {
+  proved require @fits(slots, sort, order)
+  spec was_on_track = (old self).is_on_track(old slots, old sort, order)
+  spec steps_before = (old self).steps_left(old slots, old sort, order.size)
+  claim @fits(slots, sort, order)
+  claim if was_on_track { @is_on_track(slots, sort, order) }
+  claim result == min(allowance, steps_before)
+  claim @steps_left(slots, sort, order.size) == steps_before - result
+  claim identical(slots.contents(), (old slots).contents())
+    and sort.capacity() == (old sort).capacity()
+
+  // If it leaves any of the allowance, the new order is ready to unload.
+  claim if result < allowance {
+    sort.has_no_pass_left()
+      and @splice.size <= sort.capacity()
+      and slots.changed.size == 0
+      and identical(slots.settled_contents(), slots.contents())
+  }
+
+  claim if result < allowance and was_on_track { @has_new_order(slots, sort) }
+  claim if allowance == 0 and (old self).is_new() {
+    @is_new() and sort.size == old sort.size and identical(slots, old slots)
+  }
+
+  claim Row.is_before.calls.size <= result and Row.move_to.calls.size <= result
+  claim Slots.look_at_changed.calls.size + SlotSet.has.calls.size + SlotSet.pop.calls.size <= result
+
   var steps = 0
   if not @is_spliced {
     steps = @build_order(slots, edit sort, order, allowance)
@@ -60,17 +162,61 @@ fn Update.build_order<K: Plain + Ordered + Key, V: Plain>(
   order: [Row<K, V>],
   allowance: Size,
 ) -> Size {
+  proved require not @is_spliced and @fits(slots, sort, order)
+  spec was_on_track = (old self).is_on_track(slots, old sort, order)
+  spec steps_before = (old self).steps_left(slots, old sort, order.size)
+  claim not @is_spliced and @fits(slots, sort, order)
+  claim if was_on_track { @is_on_track(slots, sort, order) }
+  claim result == min(allowance, steps_before - slots.changed.size)
+  claim @steps_left(slots, sort, order.size) == steps_before - result
+  claim if result < allowance { sort.has_no_pass_left() and @splice.size <= sort.capacity() }
+  claim if result < allowance and was_on_track { @has_new_order(slots, sort) }
+  claim if allowance == 0 { self == old self and sort.size == old sort.size }
+  claim Row.is_before.calls.size <= result and Row.move_to.calls.size <= result
+  claim Slots.look_at_changed.calls.size + SlotSet.has.calls.size <= result
+
   // Each phase either ends or uses up the allowance, so none begins before the one above has ended.
   var steps = min(allowance, slots.changed.size - @gathered)
-  for at in @gathered..@gathered + steps { sort.load(slots.look_at_changed(at)) }
+  if steps > 0 { gather(slots, edit sort, @gathered, @gathered + steps) }
   @gathered += steps
 
   if not sort.is_done() { steps += sort.advance(allowance - steps) }
   if steps < allowance {
     steps += sort.splice(edit @splice, order, slots.changed, allowance - steps)
+    proof splicing_keeps_rows(slots, order)
+    proof if was_on_track { splicing_keeps_order(slots, order, sort.contents()) }
   }
 
   steps
+}
+
+// Copies the rows of the changed slots in from..to into the sort, at one step for each slot.
+fn gather<K: Plain + Ordered + Key, V: Plain>(
+  slots: Slots<K, V>,
+  edit sort: MergeSort<K, V>,
+  from: Size,
+  to: Size,
+) {
+  proved require from < to <= slots.changed.size and sort.capacity() == slots.contents().size
+  proved require identical(sort.contents(), rows_in(slots.changed_contents()[..from]))
+  claim identical(sort.contents(), rows_in(slots.changed_contents()[..to]))
+  claim sort.steps_left() == steps_in_passes(1, sort.size)
+    and sort.capacity() == (old sort).capacity()
+  claim Row.move_to.calls.size <= to - from and Slots.look_at_changed.calls.size == to - from
+
+  for at in from..to {
+    invariant identical(sort.contents(), rows_in(slots.changed_contents()[..at]))
+    invariant at == from or sort.steps_left() == steps_in_passes(1, sort.size)
+    invariant sort.capacity() == (old sort).capacity()
+    invariant Row.move_to.calls.size <= at - from and Slots.look_at_changed.calls.size == at - from
+
+    proof picked_slots_differ(slots.contents(), slots.changed.items()[..at + 1])
+    prove identical(
+      picked(slots.contents(), slots.changed.items()[..at + 1]),
+      slots.changed_contents()[..at + 1],
+    )
+    sort.load(slots.look_at_changed(at))
+  }
 }
 
 // Trades the new order for the old one's buffer without moving a row, and returns its size.
@@ -79,6 +225,9 @@ pub fn Update.unload<K: Plain + Ordered + Key, V: Plain>(
   edit sort: MergeSort<K, V>,
   edit buffer: List<Row<K, V>>,
 ) -> Size {
+  require sort.is_done()
+  proved require buffer.size == sort.capacity()
+
   sort.unload_spliced(edit buffer)
   replace(edit self, Update.new()).splice.size
 }

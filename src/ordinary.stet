@@ -1,0 +1,100 @@
+// What an ordinary round does once its changes have been applied. It gathers the row of every slot,
+// and sorts them all.
+
+import ./row { Row, rows_in }
+import ./slot_set { SlotSet }
+import ./slots { Slots, gathered_slots_differ, gathering_in_parts }
+import ./sort { MergeSort, steps_in_passes }
+
+pub type Ordinary {
+  // How many slots have been copied into the sort.
+  pub readonly gathered: Size,
+}
+
+pub fn Ordinary.new() -> Ordinary { Ordinary { gathered: 0 } }
+
+// The sort has the rows that have been gathered, and the rest of the gathering has a step for each
+// slot that's still marked as changed.
+pub spec fn Ordinary.fits<K: Plain + Ordered + Key, V: Plain>(
+  self,
+  slots: Slots<K, V>,
+  sort: MergeSort<K, V>,
+) -> Bool {
+  opaque
+
+  all = slots.contents()
+  sort.capacity() == all.size
+    and slots.changed.size <= all.size - @gathered
+    and if @gathered < all.size {
+      identical(sort.contents(), rows_in(all[..@gathered]))
+    } else {
+      is_permutation(sort.contents(), rows_in(all))
+    }
+}
+
+pub spec fn Ordinary.steps_left<K: Plain + Ordered + Key, V: Plain>(
+  self,
+  slots: Slots<K, V>,
+  sort: MergeSort<K, V>,
+) -> Int {
+  opaque
+
+  ungathered = slots.contents().size - @gathered
+  if ungathered > 0 { ungathered + steps_in_passes(1, slots.filled) } else { sort.steps_left() }
+}
+
+// A round that has taken no step is ready for any changes to the slots.
+pub proof fn Ordinary.can_begin<K: Plain + Ordered + Key, V: Plain>(
+  self,
+  slots: Slots<K, V>,
+  sort: MergeSort<K, V>,
+) {
+  require @gathered == 0,
+    sort.size == 0,
+    sort.capacity() == slots.contents().size,
+    sort.capacity() > 0
+  claim @fits(slots, sort)
+  claim @steps_left(slots, sort) == slots.contents().size + steps_in_passes(1, slots.filled)
+}
+
+// Takes as many steps as are allowed and needed, and returns how many that was.
+pub fn Ordinary.advance<K: Plain + Ordered + Key, V: Plain>(
+  edit self,
+  edit slots: Slots<K, V>,
+  edit sort: MergeSort<K, V>,
+  allowance: Size,
+) -> Size {
+  proved require @fits(slots, sort)
+  spec steps_before = (old self).steps_left(old slots, old sort)
+  claim @fits(slots, sort)
+  claim result == min(allowance, steps_before) and @steps_left(slots, sort) == steps_before - result
+  claim identical(slots.contents(), (old slots).contents())
+    and sort.capacity() == (old sort).capacity()
+  claim if allowance == 0 { @gathered == old @gathered and sort.size == old sort.size }
+
+  // Once no step is left, the new order is ready to unload.
+  claim (result == steps_before) == (@gathered == sort.capacity() and sort.has_no_pass_left())
+  claim if result == steps_before {
+    is_permutation(sort.contents(), rows_in(slots.contents())) and slots.changed.size == 0
+  }
+
+  claim Row.is_before.calls.size <= result and Row.move_to.calls.size <= result
+  claim SlotSet.pop.calls.size <= result and Slots.look_at.calls.size <= 1
+  claim every Slots.look_at(_, from, to) returned _ { to - from <= result }
+
+  // The gathering either ends or uses up the allowance, so the sort can't begin before it has
+  // ended.
+  var steps = 0
+  if @gathered < slots.size() {
+    steps = min(allowance, slots.size() - @gathered)
+    proof gathering_in_parts(slots.contents(), @gathered, @gathered + steps)
+    proof gathered_slots_differ(slots.contents()[..@gathered + steps])
+    sort.load(slots.look_at(@gathered, @gathered + steps))
+    @gathered += steps
+
+    // No more slots have changed than there are, so the same steps can settle them all.
+    slots.settle(min(steps, slots.changed.size))
+  }
+
+  steps + sort.advance(allowance - steps)
+}
