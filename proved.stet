@@ -38,6 +38,29 @@ pub fn announced_ticks_are_enough(
   }
 }
 
+// Asks one table for an update, and another for an ordinary round. If their slots were to hold the
+// same rows, readers then see the same order, whatever each table had been through before.
+pub fn an_update_ends_like_an_ordinary_round(
+  edit updated: Table<Priority, u32>,
+  edit sorted: Table<Priority, u32>,
+  arrivals: [Change<Priority, u32>],
+) {
+  require not updated.progress.is_running, not sorted.progress.is_running
+  spec were_alike = identical((old updated).latest(), (old sorted).latest())
+  claim if were_alike { identical(updated.rows(), sorted.rows()) }
+
+  announced_ticks_are_enough(edit updated, arrivals, asks_for_update: true)
+  announced_ticks_are_enough(edit sorted, arrivals, asks_for_update: false)
+  proof if were_alike { there_is_one_order(updated.rows(), sorted.rows()) }
+}
+
+proof fn there_is_one_order(a: [Row<Priority, u32>], b: [Row<Priority, u32>]) {
+  require is_ordered(a), is_ordered(b), is_permutation(a, b)
+  claim identical(a, b)
+
+  permutation_sorted(a, b, (first, second) => first.precedes(second))
+}
+
 // Makes every public call that only reads, with any arguments. None of them takes a step, touches
 // the heap or recurses, which `never panics` rules out at any depth.
 pub fn reading_takes_no_steps(
