@@ -144,7 +144,11 @@ pub fn Update.advance<K: Plain + Ordered + Key, V: Plain>(
 
   var steps = 0
   if not @is_spliced {
-    steps = @build_order(slots, edit sort, order, allowance)
+    steps = @sort_rows(slots, edit sort, order, allowance)
+    if steps < allowance {
+      steps += @splice_rows(slots, edit sort, order, allowance - steps)
+    }
+
     if steps == allowance { return steps }
     @is_spliced = true
   }
@@ -154,8 +158,8 @@ pub fn Update.advance<K: Plain + Ordered + Key, V: Plain>(
   steps + count
 }
 
-// The same, for the phases up to the end of the splice.
-fn Update.build_order<K: Plain + Ordered + Key, V: Plain>(
+// The same, for the gathering and the sort.
+fn Update.sort_rows<K: Plain + Ordered + Key, V: Plain>(
   edit self,
   slots: Slots<K, V>,
   edit sort: MergeSort<K, V>,
@@ -163,31 +167,47 @@ fn Update.build_order<K: Plain + Ordered + Key, V: Plain>(
   allowance: Size,
 ) -> Size {
   proved require not @is_spliced and @fits(slots, sort, order)
+  claim not @is_spliced and @fits(slots, sort, order)
+  claim if (old self).is_on_track(slots, old sort, order) { @is_on_track(slots, sort, order) }
+  claim result <= allowance
+    and @steps_left(slots, sort, order.size)
+      == (old self).steps_left(slots, old sort, order.size) - result
+  claim if result < allowance { @gathered == slots.changed.size and sort.has_no_pass_left() }
+  claim if allowance == 0 { self == old self and sort.size == old sort.size }
+  claim Row.is_before.calls.size <= result and Row.move_to.calls.size <= result
+  claim Slots.look_at_changed.calls.size <= result
+
+  // The gathering either ends or uses up the allowance, so the sort can't begin before it has
+  // ended.
+  steps = min(allowance, slots.changed.size - @gathered)
+  if steps > 0 { gather(slots, edit sort, @gathered, @gathered + steps) }
+  @gathered += steps
+  if sort.is_done() { steps } else { steps + sort.advance(allowance - steps) }
+}
+
+// The same, for the splice.
+fn Update.splice_rows<K: Plain + Ordered + Key, V: Plain>(
+  edit self,
+  slots: Slots<K, V>,
+  edit sort: MergeSort<K, V>,
+  order: [Row<K, V>],
+  allowance: Size,
+) -> Size {
+  proved require not @is_spliced and @fits(slots, sort, order)
+  proved require @gathered == slots.changed.size and sort.has_no_pass_left()
   spec was_on_track = (old self).is_on_track(slots, old sort, order)
   spec steps_before = (old self).steps_left(slots, old sort, order.size)
   claim not @is_spliced and @fits(slots, sort, order)
   claim if was_on_track { @is_on_track(slots, sort, order) }
   claim result == min(allowance, steps_before - slots.changed.size)
   claim @steps_left(slots, sort, order.size) == steps_before - result
-  claim if result < allowance { sort.has_no_pass_left() and @splice.size <= sort.capacity() }
+  claim sort.has_no_pass_left() and @splice.size <= sort.capacity()
   claim if result < allowance and was_on_track { @has_new_order(slots, sort) }
-  claim if allowance == 0 { self == old self and sort.size == old sort.size }
   claim Row.is_before.calls.size <= result and Row.move_to.calls.size <= result
-  claim Slots.look_at_changed.calls.size + SlotSet.has.calls.size <= result
+  claim SlotSet.has.calls.size <= result
 
-  // Each phase either ends or uses up the allowance, so none begins before the one above has ended.
-  var steps = min(allowance, slots.changed.size - @gathered)
-  if steps > 0 { gather(slots, edit sort, @gathered, @gathered + steps) }
-  @gathered += steps
-
-  if not sort.is_done() { steps += sort.advance(allowance - steps) }
-  if steps < allowance {
-    steps += sort.splice(edit @splice, order, slots.changed, allowance - steps)
-    proof splicing_keeps_rows(slots, order)
-    proof if was_on_track { splicing_keeps_order(slots, order, sort.contents()) }
-  }
-
-  steps
+  proof if was_on_track { splicing_keeps_order(slots, order, sort.contents()) }
+  sort.splice(edit @splice, order, slots.changed, allowance)
 }
 
 // Copies the rows of the changed slots in from..to into the sort, at one step for each slot.
