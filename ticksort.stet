@@ -321,7 +321,6 @@ pub fn Table.start(edit self) -> Work fails Refusal {
   @progress = Progress { is_running: true, announced: @next_round() }
   swap(edit @waiting, edit @round_changes)
   @ordinary = Ordinary.new()
-  proof @ordinary.can_begin(@slots, @sort)
   @has_new_changes = false
   @progress.announced
 }

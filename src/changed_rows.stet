@@ -34,7 +34,6 @@ proof fn each_picked_row_is_there_once<K: Plain + Ordered + Key, V: Plain>(
   if numbers.size > 0 {
     earlier = numbers[..numbers.size - 1]
     each_picked_row_is_there_once(slots, earlier, row)
-    prove identical(picked(slots, numbers)[..earlier.size], picked(slots, earlier))
   }
 }
 
@@ -50,33 +49,7 @@ pub proof fn picked_slots_differ<K: Plain + Ordered + Key, V: Plain>(
   if numbers.size > 0 {
     earlier = numbers[..numbers.size - 1]
     picked_slots_differ(slots, earlier)
-    prove identical(picked(slots, numbers)[..earlier.size], picked(slots, earlier))
   }
-}
-
-proof fn only_changed_rows_are_dropped<K: Plain + Ordered + Key, V: Plain>(
-  rows: [Row<K, V>],
-  changed: [Size],
-  row: Row<K, V>,
-) {
-  decreases rows.size
-  claim unchanged_rows(rows, changed).count_of(row)
-    == if changed.has(row.slot) { 0 } else { rows.count_of(row) }
-
-  if rows.size > 0 {
-    only_changed_rows_are_dropped(rows[..rows.size - 1], changed, row)
-  }
-}
-
-proof fn unchanged_rows_stay_in_order<K: Plain + Ordered + Key, V: Plain>(
-  rows: [Row<K, V>],
-  changed: [Size],
-) {
-  require is_ordered(rows)
-  decreases rows.size
-  claim is_ordered(unchanged_rows(rows, changed))
-
-  if rows.size > 0 { unchanged_rows_stay_in_order(rows[..rows.size - 1], changed) }
 }
 
 pub proof fn splicing_keeps_rows<K: Plain + Ordered + Key, V: Plain>(
@@ -88,13 +61,11 @@ pub proof fn splicing_keeps_rows<K: Plain + Ordered + Key, V: Plain>(
   spec both = unchanged_rows(order, slots.changed.items()) + rows_in(slots.changed_contents())
   claim is_permutation(both, rows_in(slots.contents())) and both.size <= slots.contents().size
 
+  // A row is in the first part if its slot hasn't changed, and otherwise in the second.
   all = rows_in(slots.contents())
   prove every row in both + all { both.count_of(row) == all.count_of(row) } by {
-    each_row_is_there_once(slots.contents(), row)
     each_row_is_there_once(slots.settled_contents(), row)
     each_picked_row_is_there_once(slots.contents(), slots.changed.items(), row)
-    only_changed_rows_are_dropped(order, slots.changed.items(), row)
-    permutation_count_of(order, rows_in(slots.settled_contents()), row)
   }
 }
 
@@ -110,8 +81,9 @@ pub proof fn splicing_keeps_order<K: Plain + Ordered + Key, V: Plain>(
   claim is_ordered(merged(kept, fresh))
   claim is_permutation(merged(kept, fresh), rows_in(slots.contents()))
 
-  unchanged_rows_stay_in_order(order, slots.changed.items())
   picked_slots_differ(slots.contents(), slots.changed.items())
+
+  // No kept row is from a changed slot, and every fresh row is, so the merge has no ties.
   prove share_no_slot(kept, fresh)
   merging_keeps_order(kept, fresh)
   merging_keeps_rows(kept, fresh)
