@@ -1,5 +1,5 @@
 # ticksort
-A table that is sorted a little on each tick, for programs that can't give up the processor for an unpredictable time. It's a merge sort with no recursion, which does a fixed amount of work per call and states its worst-case total before it starts. Readers keep seeing the previous finished order, and changes that arrive meanwhile wait in a bounded list.
+A table that is sorted a little on each tick, for programs that can't give up the processor for an unpredictable time. It's a merge sort with no recursion, which does a fixed amount of work per call and states its worst-case total before it starts. Readers keep seeing the previous finished order, and changes that arrive meanwhile wait in a bounded list. When few rows have changed, an [update](#updates) works them into that order without sorting it all again.
 
 Add it to your project with `stet add PATH_TO_THIS_FOLDER flight/ticksort`, and then:
 
@@ -36,23 +36,26 @@ To confirm it in your own project, for your own types of key and value:
 `must terminate` covers your own loops too. To leave those out, write `claim terminates` in the function that calls `tick` instead.
 
 ## Using it
-A table has numbered *slots*, each empty or holding one row with a key and a value. Both are of fixed size and own no memory. A key can be an integer, or a tuple, array or ordered record of them, but not a float. A *round* turns the table as it was at `start` into a finished order, by rising key and then by rising slot.
+A table has numbered *slots*, each empty or holding one row with a key and a value. Both are of fixed size and own no memory. A key can be an integer, or a tuple, array or ordered record of them, but not a float. A *round* turns the table as it was at `start` into a finished order, by rising key and then by rising slot. An *ordinary* round sorts every row, and an *update* sorts only the changed ones.
 
 | Call | What it does |
 |-|-|
-| `Table.new(limits, blank)` | Makes an empty table. It holds `4 * slots` rows and `2 * waiting` changes, and writes to all of them, so call it at start-up. |
+| `Table.new(limits, blank)` | Makes an empty table. It holds `4 * slots` rows, `2 * waiting` changes and 9 more bytes for each slot, and writes to all of them, so call it at start-up. |
 | `table.submit(change)` | Accepts `:put(row)` or `:remove(slot)`, or fails with `:waiting_list_is_full` or `:no_such_slot`. |
 | `table.is_round_due()` | Says whether there are new changes, and no round is running. |
-| `table.next_round()` | Returns the most steps and ticks that a round could need if it were the next to start. |
+| `table.next_round()` | Returns the most steps and ticks that an ordinary round could need if it were the next to start. |
 | `table.start()` | Starts that round and returns the same figures, or fails with `:round_is_running`. |
+| `table.next_update()` | Returns what `start_update` would announce. During a round it may be too high, but is never above `next_round()`. |
+| `table.start_update()` | Is like `start`, but starts an update if that announces fewer steps than an ordinary round. |
 | `table.tick()` | Takes up to `allowance` steps, and returns `:working`, `:finished` or `:idle`. |
 | `table.rows()` | Lends the last finished order, without copying it. |
-| `table.progress` | Has `is_running`, the steps and ticks `used` and `announced`, and `percent()`. |
+| `table.progress` | Has `is_running`, `is_update`, the steps and ticks `used` and `announced`, and `percent()`. |
 | `table.waiting_count()` | Says how many changes are waiting. |
-| `limits.worst_case()` | Returns the most that any round with these limits can need. |
-| `limits.work_for(rows, changes)` | Returns the same for a table of a given size. |
+| `limits.worst_case()` | Returns the most that any round of either kind can need with these limits. |
+| `limits.work_for(rows, changes)` | Returns the same for an ordinary round on a table of a given size. |
+| `limits.update_work_for(rows, changes)` | Returns the steps and ticks of the update's formula, even where an ordinary round would start instead. |
 
-A *step* is at most one comparison and one move of a row. Whatever the keys are, a round takes
+A *step* is at most one comparison and one move of a row. Whatever the keys are, an ordinary round takes
 
     changes + slots + rows * ceil(log2(rows))
 
@@ -89,14 +92,66 @@ fn main() {
 }
 ```
 
+## Updates
+`start_update` starts a round that ends with just the order that an ordinary one would give. You tick it in the same way, and can mix the two kinds in any order. It announces
+
+    1 + rows + changes * (4 + ceil(log2(changes)))
+
+steps, however many slots there are. `rows` is the size of the last finished order. `changes` is the number of waiting changes, if any are waiting, and otherwise the number of different slots that accepted changes have named since the last round started. **If that isn't fewer steps than an ordinary round would announce, an ordinary round starts instead.** `progress.is_update` says which kind is running, or ran last.
+
+Whatever the keys are, an update really takes
+
+    1 + rows + waiting + 2 * changed + fresh * (1 + ceil(log2(fresh)))
+
+steps. `waiting` is the number of waiting changes that it took, `changed` is the number of different slots that its changes name, and `fresh` is how many of those slots end up with a row. The steps are:
+1. One to apply each waiting change.
+2. One to look at each changed slot.
+3. One for each fresh row in each pass of sorting them.
+4. One for each fresh row and each row of the old order, to merge the two. An out-of-date row is passed over, which takes its step too.
+5. One to clear the mark on each changed slot.
+6. One to show the new order to readers.
+
+So it takes all that it announced if every change was a waiting put to a different slot, and otherwise fewer steps.
+
+### Choosing a waiting list
+Say that a queue has 4,000 rows in order, and an allowance of 200. In each frame it may get a change, then asks for an update if a round is due, and then ticks once. The changes that arrive during one update are the next one's work. So look for the fewest changes whose update is over before more than that many have arrived:
+
+```stet
+import flight/ticksort { Limits }
+
+fn main() {
+  limits = Limits { slots: 4096, waiting: 64, allowance: 200 }
+  for frames_per_change in [2, 1] {
+    for changes in 0..=limits.waiting {
+      ticks = limits.update_work_for(rows: 4000, changes).ticks
+      if ticks.ceil_div(frames_per_change) <= changes {
+        Console.print("a list of {changes}, and seen within {2 * ticks - 1} ticks")
+        break
+      }
+    }
+  }
+}
+```
+
+| A change arrives | An update's steps | Its ticks | The waiting list that's needed | The longest that a change goes unseen |
+|-|-|-:|-:|-:|
+| Every second frame | `1 + 4000 + 11 * (4 + 4)` = 4,089 | 21 | 11 | 41 ticks |
+| Every frame | `1 + 4000 + 21 * (4 + 5)` = 4,190 | 21 | 21 | 41 ticks |
+
+The unluckiest change arrives just after an update's first tick. It waits for the other 20, and then for the 21 of the next update, which makes `2 * ticks - 1`. If the search finds nothing, you need a longer list or a larger allowance.
+
+Use the most rows that your order can have. These figures hold so long as no round is longer than that update. An ordinary round of this queue takes 261 ticks, so sort it for the first time before the changes begin to arrive. If a burst fills all 64 places, that update takes up to 24 ticks.
+
 ## Memory
 When `Table.new` returns, all the memory that the table will ever use is resident. No later call brings in more, whatever the limits, the blank row and the kinds of key and value are.
 
 **Holding that memory resident afterwards, against swapping, is the host's job,** as with `mlockall` on Linux. So are the program's code and its stack. A put needs about one row of stack, and `Table.new` brings in that much below the place that it's called from.
 
 ## What's proved
-- **No tick takes more steps than its allowance,** and it makes no more comparisons, moves or looks at slots than it takes steps. Once the table is made, the only other call that does any of those is `submit`, which makes at most one move, into a slot or the waiting list. A round ends by trading two buffers. *This counts calls of the five functions that do those jobs: `Row.is_before`, `Row.move_to`, `Slots.apply`, `Slots.look_at` and `ChangeList.push`. That no loop or copy goes around them is only tested.*
-- **No round exceeds its announced steps or ticks,** and no announcement exceeds `worst_case()`. After the announced number of ticks the round has finished, whatever changes arrived meanwhile (proved.stet). `next_round()` is never too low for the changes accepted so far, even during a round. `start`, `worst_case` and `work_for` give just what the formula above does, and `percent()` is the share of the announced steps that's been used, rounded down.
+- **No tick takes more steps than its allowance,** in either kind of round, and it makes no more comparisons, moves or looks at slots than it takes steps. Once the table is made, the only other call that does any of those is `submit`, which makes at most one move, into a slot or the waiting list. A change that reaches its slot also marks it as changed. A round ends by trading two buffers. *This counts calls of the functions that do those jobs: `Row.is_before`, `Row.move_to`, `Slots.apply`, `Slots.look_at`, `Slots.look_at_changed` and `ChangeList.push`, and in a tick `SlotSet.has` and `SlotSet.pop`, which read and clear a mark. That no loop or copy goes around them is only tested.*
+- **No round exceeds its announced steps or ticks,** and no announcement exceeds `worst_case()`. After the announced number of ticks the round has finished, whatever changes arrived meanwhile (proved.stet). `next_round()` is never too low for the changes accepted so far, even during a round. `start`, `worst_case` and `work_for` give just what the ordinary round's formula does, and `percent()` is the share of the announced steps that's been used, rounded down.
+- **Asking for an update never announces more than an ordinary round would.** `start_update` announces what `next_update()` said. Between rounds that's the update's formula if it gives fewer steps, and otherwise the ordinary announcement, and `is_update` says which. During a round, `next_update()` is never too low for the changes accepted so far, and never above `next_round()`. `update_work_for` gives just what the formula does.
+- **An update ends with exactly the order that an ordinary round would have given,** whatever rounds came before. *The next rule says what that order is, for both kinds. proved.stet also compares the two directly, for `(u8, Int)` keys.*
 - **Readers never see a half-sorted table.** `rows()` is always in order, and changes only on the tick that finishes a round. It then has exactly the rows that the changes accepted before that round's start add up to.
 - **A change is refused openly or never lost.** It's refused only if its slot doesn't exist, or it has to wait and the list is full, and then nothing changes. Only a change that has to wait takes a place in the list. Accepted changes take effect in order. If no round is running or due, readers see the result of them all. No round is due in a new table, or after a round during which no change was offered.
 - **A move changes nothing in a table, and doesn't allocate,** whatever state the table is in. *This is proved of one function in proved.stet, which moves tables into a record, into and out of a place in a list, and back to its caller. Put `claim never allocates` on your own code to have its moves checked.*
@@ -105,21 +160,34 @@ When `Table.new` returns, all the memory that the table will ever use is residen
 The proofs cover tables of every size. They're checked for the types that this project's programs use, which include `Int` and `(u8, Int)` keys. The claims on moves, and on the work and memory of the calls that only read, are in proved.stet, and are checked for `(u8, Int)` keys alone. The package checks none of these rules at run time. Your own code may check that a number that it puts in a `Limits` or a slot is in range, and panic if it isn't.
 
 ## What's only tested
-- That a call does no work but its steps and a fixed overhead. test/cost.py counts all that each call does, with `stet eval --cost`, at every tick of small tables and at each change of phase in one of 8,193 slots. It uses wide rows to catch a single copy or comparison too many, and allows a change two copies, since a put's row goes by way of the stack. It counts unoptimized code, and needs Python 3. It also fails if a new public call is missing from it, proved.stet or test/importer.sh.
-- That a round takes no fewer steps than the formula says, so that the worst case is really reached.
-- That memory doesn't grow once the table is made. The proofs only rule out allocating, so test/memory.sh measures the process on Linux, for tables of a million slots, for one that's moved, for rows of 1.5 MB, and for drawn limits, blanks and kinds of row.
+- That a call does no work but its steps and a fixed overhead. test/cost.py counts all that each call does, with `stet eval --cost`, at every tick of small tables and at each change of phase in one of 8,193 slots. It uses wide rows to catch a single copy or comparison too many, and allows a change two copies, since a put's row goes by way of the stack. It does so for both kinds of round, counts unoptimized code, and needs Python 3. It also fails if a new public call is missing from it, proved.stet or test/importer.sh.
+- That an ordinary round takes no fewer steps than its formula says, so that the worst case is really reached.
+- That an update takes just the steps given above, whatever the keys are.
+- The queue's figures. tests/updates.tests runs it for 20,000 frames at each rate.
+- That memory doesn't grow once the table is made. The proofs only rule out allocating, so test/memory.sh measures the process on Linux, for tables of a million slots, for one that's moved, for rows of 1.5 MB, and for drawn limits, blanks and kinds of row. It does that for both kinds of round, and checks a large table's size when it's made.
 - That the blank row changes no figure that a later call gives.
 - That a table can't be copied. The compiler enforces that for every program, since `Table` is a `unique type`. test/copying.py fails if it stops doing so, for any of five ways to copy and ten kinds of holder.
-- That another project can add the package and be released. test/importer.sh releases the first example, and a program with types of its own under `must not panic` and `must terminate`. It also runs the second example and tests/moves.tests there, and follows the two steps that confirm that the loop ends.
+- That another project can add the package and be released. test/importer.sh releases the first example, and a program with types of its own under `must not panic` and `must terminate`. It also runs the other two examples and tests/moves.tests there, and follows the two steps that confirm that the loop ends.
 - The package as a whole is also compared with a plain model (tests/model.tests), and run on a million rows (test/million_rows.stet).
 
 ## Speed
-The proofs count comparisons and moves, and not time, so measure a tick on your own processor. `stet build bench/main.stet -o tmp/bench` builds the benchmark. It makes a new table, with 24-byte rows and a blank of zeros, and times nine rounds on random keys, **with the first round included.** These are the medians of 11 runs on one shared x86-64 machine:
+The proofs count comparisons and moves, and not time, so measure a tick on your own processor. `stet build bench/main.stet -o tmp/bench` builds the benchmark. It makes a new table, with 24-byte rows and a blank of zeros, and times nine ordinary rounds on random keys, **with the first round included.** These are the medians of 11 runs on one shared x86-64 machine:
 
 | Rows | Making the table | Ticks of 1,000 steps | A median tick | The longest tick | The longest in the first round | A whole round | Std's sort, which can't pause |
 |-:|-:|-:|-:|-:|-:|-:|-:|
-| 1,000 | 0.06 ms | 11 | 3 µs | 9 µs | 7 µs | 0.03 ms | 0.02 ms |
-| 100,000 | 5 ms | 1,800 | 3 µs | 71 µs | 40 µs | 7 ms | 7 ms |
-| 1,000,000 | 31 ms | 21,000 | 7 µs | 232 µs | 109 µs | 184 ms | 83 ms |
+| 1,000 | 0.05 ms | 11 | 2 µs | 6 µs | 5 µs | 0.03 ms | 0.02 ms |
+| 100,000 | 2 ms | 1,800 | 2 µs | 87 µs | 38 µs | 5 ms | 3 ms |
+| 1,000,000 | 16 ms | 21,000 | 4 µs | 520 µs | 132 µs | 96 ms | 46 ms |
 
-The longest tick in any of those runs took 3.5 ms. That machine can interrupt a program at any time, and a rare tick of a few milliseconds turns up there in late rounds as well as first ones.
+It then times nine updates of the same table, each after puts to different random slots:
+
+| Rows | Changes | An update's ticks | A median tick | The longest tick | A whole update | An ordinary round's ticks | A whole ordinary round |
+|-:|-:|-:|-:|-:|-:|-:|-:|
+| 1,000 | 10 | 2 | 4 µs | 6 µs | 0.005 ms | 11 | 0.03 ms |
+| 4,000 | 11 | 5 | 4 µs | 7 µs | 0.02 ms | 52 | 0.12 ms |
+| 100,000 | 100 | 102 | 4 µs | 23 µs | 0.4 ms | 1,800 | 5 ms |
+| 1,000,000 | 1,000 | 1,014 | 5 µs | 70 µs | 5 ms | 21,000 | 96 ms |
+
+**An update's median tick takes up to twice as long as an ordinary round's,** so measure both kinds when you choose an allowance.
+
+The longest tick in any of those runs took 2.7 ms. That machine can interrupt a program at any time, and a rare tick of a few milliseconds turns up there in late rounds as well as first ones.

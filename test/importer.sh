@@ -34,6 +34,10 @@ example 2 > src/main.stet
 stet run > "$folder/printed"
 echo "1 saved, 0 left" | diff - "$folder/printed"
 
+example 3 > src/main.stet
+stet run > "$folder/printed"
+printf 'a list of %s, and seen within 41 ticks\n' 11 21 | diff - "$folder/printed"
+
 # The README says which loop `stet add` mentions, and how to confirm that it ends.
 { echo "must terminate"; example 1; } > src/main.stet
 stet check -v | grep "show that this ends" | cut -d: -f1 > "$folder/printed"
