@@ -2,7 +2,7 @@
 // rows together are each of the table's rows, once. Only proofs use this module.
 
 import ./row { Row, is_ordered, rows_in }
-import ./runs { has_distinct_slots, merged, merging_keeps_order, merging_keeps_rows, share_no_slot }
+import ./runs { has_distinct_slots, merged, merging_keeps_order, merging_keeps_rows, are_apart }
 import ./slots { Slots, are_in_place, picked }
 import ./splice { unchanged_rows }
 
@@ -43,7 +43,7 @@ pub proof fn picked_slots_differ<K: Plain + Ordered + Key, V: Plain>(
 ) {
   require are_in_place(slots), numbers.all_distinct(number => number)
   decreases numbers.size
-  claim has_distinct_slots(rows_in(picked(slots, numbers)))
+  claim has_distinct_slots(rows_in(picked(slots, numbers)), rising: false)
   claim every row in rows_in(picked(slots, numbers)) { numbers.has(row.slot) }
 
   if numbers.size > 0 {
@@ -84,7 +84,7 @@ pub proof fn splicing_keeps_order<K: Plain + Ordered + Key, V: Plain>(
   picked_slots_differ(slots.contents(), slots.changed.items())
 
   // No kept row is from a changed slot, and every fresh row is, so the merge has no ties.
-  prove share_no_slot(kept, fresh)
+  prove are_apart(kept, fresh, rising: false)
   merging_keeps_order(kept, fresh)
   merging_keeps_rows(kept, fresh)
   splicing_keeps_rows(slots, order)

@@ -2,7 +2,7 @@
 // one comparison.
 
 import ./row { Row, is_ordered }
-import ./runs { merged, merging_from_the_back }
+import ./runs { are_apart, merged, merging_from_the_back }
 
 // The runs are start..middle and middle..end of one buffer, and are merged into start..end of
 // another. One cursor takes the smallest rows from the front, and one takes the largest from the
@@ -11,6 +11,8 @@ pub type Merge {
   pub readonly start: Size,
   pub readonly middle: Size,
   pub readonly end: Size,
+  // Whether every row of the right run is known to have a higher slot than any of the left run.
+  pub readonly are_slots_rising: Bool,
   // The front cursor's next row in each run.
   left: Size,
   right: Size,
@@ -23,12 +25,21 @@ pub type Merge {
   claim @left + @right <= @left_end + @right_end
 
 // The merge of the two runs of `width` rows at `start`, either of which `size` may cut short.
-pub fn Merge.new(start: Size, width: Size, size: Size) -> Merge {
+pub fn Merge.new(start: Size, width: Size, size: Size, are_slots_rising: Bool) -> Merge {
   require start <= size
 
   middle = min(start + width, size)
   end = min(middle + width, size)
-  Merge { start, middle, end, left: start, right: middle, left_end: middle, right_end: end }
+  Merge {
+    start,
+    middle,
+    end,
+    are_slots_rising,
+    left: start,
+    right: middle,
+    left_end: middle,
+    right_end: end,
+  }
 }
 
 // The output that's still to be written is front()..back().
@@ -57,6 +68,7 @@ pub spec fn Merge.is_on_track<K: Plain + Ordered + Key, V: Plain>(
     and @end <= to.size
     and is_ordered(from[@start..@middle])
     and is_ordered(from[@middle..@end])
+    and are_apart(from[@start..@middle], from[@middle..@end], @are_slots_rising)
     and identical(
       @answer(from),
       to[@start..@front()] + merged(from[@left..@middle], from[@right..@end]),
@@ -85,6 +97,7 @@ pub inline fn Merge.advance<K: Plain + Ordered + Key, V: Plain>(
   claim result == min(allowance, (old self).steps_left())
   claim @steps_left() == (old self).steps_left() - result
   claim @start == old @start and @middle == old @middle and @end == old @end
+  claim @are_slots_rising == old @are_slots_rising
   claim Row.is_before.calls.size <= result and Row.move_to.calls.size == result
 
   steps = min(allowance, @steps_left())
@@ -137,7 +150,7 @@ inline fn Merge.merge_both_ends<K: Plain + Ordered + Key, V: Plain>(
       )
     }
 
-    is_right_first = from[right].is_before(from[left])
+    is_right_first = from[right].is_before(from[left], @are_slots_rising)
     from[if is_right_first { right } else { left }].move_to(edit to[front + taken])
     right += Int(is_right_first)
     left += Int(not is_right_first)
@@ -146,7 +159,7 @@ inline fn Merge.merge_both_ends<K: Plain + Ordered + Key, V: Plain>(
       merging_from_the_back(from[@start..left_end], from[@middle..right_end])
     }
 
-    is_left_last = from[right_end - 1].is_before(from[left_end - 1])
+    is_left_last = from[right_end - 1].is_before(from[left_end - 1], @are_slots_rising)
     from[if is_left_last { left_end - 1 } else { right_end - 1 }].move_to(edit to[back - 1 - taken])
     left_end -= Int(is_left_last)
     right_end -= Int(not is_left_last)
@@ -182,7 +195,8 @@ inline fn Merge.merge_front<K: Plain + Ordered + Key, V: Plain>(
       )
     }
 
-    is_right_first = left == @middle or (right < @end and from[right].is_before(from[left]))
+    is_right_first =
+      left == @middle or (right < @end and from[right].is_before(from[left], @are_slots_rising))
     from[if is_right_first { right } else { left }].move_to(edit to[front + taken])
     right += Int(is_right_first)
     left += Int(not is_right_first)

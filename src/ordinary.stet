@@ -3,7 +3,7 @@
 
 import ./row { Row, rows_in }
 import ./slot_set { SlotSet }
-import ./slots { Slots, gathered_slots_differ, gathering_in_parts }
+import ./slots { Slots, gathered_slots_rise, gathering_in_parts }
 import ./sort { MergeSort, steps_in_passes }
 
 pub type Ordinary {
@@ -88,8 +88,8 @@ pub fn Ordinary.advance<K: Plain + Ordered + Key, V: Plain>(
   if @gathered < slots.size() {
     steps = min(allowance, slots.size() - @gathered)
     proof gathering_in_parts(slots.contents(), @gathered, @gathered + steps)
-    proof gathered_slots_differ(slots.contents()[..@gathered + steps])
-    sort.load(slots.look_at(@gathered, @gathered + steps))
+    proof gathered_slots_rise(slots.contents()[..@gathered + steps])
+    sort.load(slots.look_at(@gathered, @gathered + steps), are_slots_rising: true)
     @gathered += steps
 
     // No more slots have changed than there are, so the same steps can settle them all.

@@ -1,7 +1,5 @@
 // What a table holds, and the two kinds of work that the sort does on it.
 
-import hint
-
 // A key and a value have a fixed size and own no memory, and comparing keys runs none of the user's
 // code. So a comparison or a move takes a bounded time. `Key` rules out floats, since a NaN has no
 // place in any order.
@@ -28,17 +26,13 @@ pub spec fn rows_in<K: Plain + Ordered + Key, V: Plain>(slots: [Row<K, V>?]) -> 
 }
 
 // The sort compares and moves rows only through these, so that claims can count the calls.
-pub fn Row.is_before(self, other: Row<K, V>) -> Bool {
-  claim result == @precedes(other)
+//
+// A caller that knows that this row has the higher slot can say so, which saves reading the slots.
+pub fn Row.is_before(self, other: Row<K, V>, has_higher_slot: Bool = false) -> Bool {
+  claim if not has_higher_slot or @slot > other.slot { result == @precedes(other) }
 
-  // The slots are compared first, so that the keys are only compared once. An ordinary round never
-  // takes this branch, and would be a quarter slower without the hint.
-  if @slot < other.slot {
-    hint.cold_path()
-    return not (other.key < @key)
-  }
-
-  @key < other.key
+  // The slots are compared first, so that the keys are only compared once.
+  if not has_higher_slot and @slot < other.slot { @key <= other.key } else { @key < other.key }
 }
 
 pub fn Row.move_to(self, edit place: Row<K, V>) { place = self }

@@ -19,12 +19,14 @@ pub spec fn merged<K: Plain + Ordered + Key, V: Plain>(
   }
 }
 
-pub spec fn share_no_slot<K: Plain + Ordered + Key, V: Plain>(
+// No slot is in both, and if the slots are rising, those on the left are the lower ones.
+pub spec fn are_apart<K: Plain + Ordered + Key, V: Plain>(
   left: [Row<K, V>],
   right: [Row<K, V>],
+  rising: Bool,
 ) -> Bool {
   every a in left {
-    every b in right { a.slot != b.slot }
+    every b in right { a.slot < b.slot or (a.slot > b.slot and not rising) }
   }
 }
 
@@ -45,7 +47,7 @@ pub proof fn merging_keeps_order<K: Plain + Ordered + Key, V: Plain>(
   left: [Row<K, V>],
   right: [Row<K, V>],
 ) {
-  require is_ordered(left), is_ordered(right), share_no_slot(left, right)
+  require is_ordered(left), is_ordered(right), are_apart(left, right, false)
   decreases left.size + right.size
   claim is_ordered(merged(left, right))
 
@@ -82,13 +84,17 @@ pub proof fn merging_from_the_back<K: Plain + Ordered + Key, V: Plain>(
 }
 
 // The rows are cut into runs of this width, each of them in order and with slots of its own.
-pub spec fn is_in_runs<K: Plain + Ordered + Key, V: Plain>(rows: [Row<K, V>], width: Int) -> Bool {
+pub spec fn is_in_runs<K: Plain + Ordered + Key, V: Plain>(
+  rows: [Row<K, V>],
+  width: Int,
+  rising: Bool,
+) -> Bool {
   decreases rows.size
 
   if width < 1 or rows.size <= width { return is_ordered(rows) }
   is_ordered(rows[..width])
-    and share_no_slot(rows[..width], rows[width..])
-    and is_in_runs(rows[width..], width)
+    and are_apart(rows[..width], rows[width..], rising)
+    and is_in_runs(rows[width..], width, rising)
 }
 
 // The output of one pass, which merges each pair of runs.
@@ -105,14 +111,19 @@ pub spec fn after_pass<K: Plain + Ordered + Key, V: Plain>(
   merged(rows[..middle], rows[middle..end]) + after_pass(rows[end..], width)
 }
 
-pub proof fn first_two_runs<K: Plain + Ordered + Key, V: Plain>(rows: [Row<K, V>], width: Int) {
-  require width >= 1, is_in_runs(rows, width)
+pub proof fn first_two_runs<K: Plain + Ordered + Key, V: Plain>(
+  rows: [Row<K, V>],
+  width: Int,
+  rising: Bool,
+) {
+  require width >= 1, is_in_runs(rows, width, rising)
 
   spec middle = min(width, rows.size)
   spec end = min(2 * width, rows.size)
   claim is_ordered(rows[..middle]) and is_ordered(rows[middle..end])
-  claim share_no_slot(rows[..middle], rows[middle..end]) and share_no_slot(rows[..end], rows[end..])
-  claim is_in_runs(rows[end..], width)
+  claim are_apart(rows[..middle], rows[middle..end], rising)
+    and are_apart(rows[..end], rows[end..], rising)
+  claim is_in_runs(rows[end..], width, rising)
 }
 
 pub proof fn a_pass_keeps_rows<K: Plain + Ordered + Key, V: Plain>(rows: [Row<K, V>], width: Int) {
@@ -130,10 +141,11 @@ pub proof fn a_pass_keeps_rows<K: Plain + Ordered + Key, V: Plain>(rows: [Row<K,
 pub proof fn a_pass_doubles_runs<K: Plain + Ordered + Key, V: Plain>(
   rows: [Row<K, V>],
   width: Int,
+  rising: Bool,
 ) {
-  require width >= 1, is_in_runs(rows, width)
+  require width >= 1, is_in_runs(rows, width, rising)
   decreases rows.size
-  claim is_in_runs(after_pass(rows, width), 2 * width)
+  claim is_in_runs(after_pass(rows, width), 2 * width, rising)
 
   if rows.size > 0 {
     middle = min(width, rows.size)
@@ -141,21 +153,33 @@ pub proof fn a_pass_doubles_runs<K: Plain + Ordered + Key, V: Plain>(
     merging_keeps_order(rows[..middle], rows[middle..end])
     merging_keeps_rows(rows[..middle], rows[middle..end])
     a_pass_keeps_rows(rows[end..], width)
-    a_pass_doubles_runs(rows[end..], width)
-    prove share_no_slot(merged(rows[..middle], rows[middle..end]), after_pass(rows[end..], width))
+    a_pass_doubles_runs(rows[end..], width, rising)
+    prove are_apart(
+      merged(rows[..middle], rows[middle..end]),
+      after_pass(rows[end..], width),
+      rising,
+    )
   }
 }
 
-pub spec fn has_distinct_slots<K: Plain + Ordered + Key, V: Plain>(rows: [Row<K, V>]) -> Bool {
+pub spec fn has_distinct_slots<K: Plain + Ordered + Key, V: Plain>(
+  rows: [Row<K, V>],
+  rising: Bool,
+) -> Bool {
   every j in 0..rows.size {
-    every i in 0..j { rows[i].slot != rows[j].slot }
+    every i in 0..j {
+      rows[i].slot < rows[j].slot or (rows[i].slot > rows[j].slot and not rising)
+    }
   }
 }
 
-pub proof fn single_rows_are_runs<K: Plain + Ordered + Key, V: Plain>(rows: [Row<K, V>]) {
-  require has_distinct_slots(rows)
+pub proof fn single_rows_are_runs<K: Plain + Ordered + Key, V: Plain>(
+  rows: [Row<K, V>],
+  rising: Bool,
+) {
+  require has_distinct_slots(rows, rising)
   decreases rows.size
-  claim is_in_runs(rows, 1)
+  claim is_in_runs(rows, 1, rising)
 
-  if rows.size > 1 { single_rows_are_runs(rows[1..]) }
+  if rows.size > 1 { single_rows_are_runs(rows[1..], rising) }
 }

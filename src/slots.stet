@@ -83,12 +83,13 @@ pub spec fn are_in_place<K: Plain + Ordered + Key, V: Plain>(slots: [Row<K, V>?]
   }
 }
 
-pub proof fn gathered_slots_differ<K: Plain + Ordered + Key, V: Plain>(slots: [Row<K, V>?]) {
+pub proof fn gathered_slots_rise<K: Plain + Ordered + Key, V: Plain>(slots: [Row<K, V>?]) {
   require are_in_place(slots)
   decreases slots.size
-  claim has_distinct_slots(rows_in(slots)) and every row in rows_in(slots) { row.slot < slots.size }
+  claim has_distinct_slots(rows_in(slots), rising: true)
+    and every row in rows_in(slots) { row.slot < slots.size }
 
-  if slots.size > 0 { gathered_slots_differ(slots[..slots.size - 1]) }
+  if slots.size > 0 { gathered_slots_rise(slots[..slots.size - 1]) }
 }
 
 pub proof fn gathering_in_parts<K: Plain + Ordered + Key, V: Plain>(

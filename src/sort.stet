@@ -40,11 +40,14 @@ spec fn is_pass_on_track<K: Plain + Ordered + Key, V: Plain>(
   width: Int,
   merge: Merge,
 ) -> Bool {
-  if size < 0 or size > from.size or not is_in_runs(from[..size], width) { return false }
+  if size < 0 or size > from.size or not is_in_runs(from[..size], width, merge.are_slots_rising) {
+    return false
+  }
+
   if width >= size { return true }
   if merge.start > size or not merge.is_on_track(from, to) { return false }
   rest = from[merge.start..size]
-  is_in_runs(rest, width)
+  is_in_runs(rest, width, merge.are_slots_rising)
     and identical(after_pass(from[..size], width), to[..merge.start] + after_pass(rest, width))
 }
 
@@ -106,14 +109,15 @@ pub fn MergeSort.new(capacity: Size, blank: Row<K, V>) -> MergeSort<K, V> {
     merged: resident_list(capacity, blank),
     size: 0,
     width: 1,
-    merge: Merge.new(0, 1, 0),
+    merge: Merge.new(0, 1, 0, are_slots_rising: true),
   }
 }
 
-// Adds the rows of the slots that have one, and starts the sort from its first pass.
-pub fn MergeSort.load(edit self, slots: [Row<K, V>?]) {
+// Adds the rows of the slots that have one, and starts the sort from its first pass. If all the
+// rows are loaded by rising slot, saying so makes the sort about a quarter faster.
+pub fn MergeSort.load(edit self, slots: [Row<K, V>?], are_slots_rising: Bool) {
   require slots.size <= @rows.size - @size
-  proved require has_distinct_slots(@contents() + rows_in(slots))
+  proved require has_distinct_slots(@contents() + rows_in(slots), are_slots_rising)
   claim identical(@contents(), (old self).contents() + rows_in(slots))
   claim Row.move_to.calls.size <= slots.size
   claim @size == old @size + slots.count(slot => slot is not none)
@@ -130,11 +134,11 @@ pub fn MergeSort.load(edit self, slots: [Row<K, V>?]) {
     }
   }
 
-  proof runs.single_rows_are_runs(@rows[..size])
-  proof runs.first_two_runs(@rows[..size], 1)
+  proof runs.single_rows_are_runs(@rows[..size], are_slots_rising)
+  proof runs.first_two_runs(@rows[..size], 1, are_slots_rising)
   @size = size
   @width = 1
-  @merge = Merge.new(0, 1, size)
+  @merge = Merge.new(0, 1, size, are_slots_rising)
 }
 
 pub fn MergeSort.is_done(self) -> Bool {
@@ -175,16 +179,16 @@ pub fn MergeSort.advance(edit self, allowance: Size) -> Size {
       @merged[..merge.end] + after_pass(@rows[merge.end..@size], @width),
     )
     if merge.end < @size {
-      proof runs.first_two_runs(@rows[merge.start..@size], @width)
-      proof runs.first_two_runs(@rows[merge.end..@size], @width)
-      merge = Merge.new(merge.end, @width, @size)
+      proof runs.first_two_runs(@rows[merge.start..@size], @width, merge.are_slots_rising)
+      proof runs.first_two_runs(@rows[merge.end..@size], @width, merge.are_slots_rising)
+      merge = Merge.new(merge.end, @width, @size, merge.are_slots_rising)
     } else {
       proof runs.a_pass_keeps_rows(@rows[..@size], @width)
-      proof runs.a_pass_doubles_runs(@rows[..@size], @width)
+      proof runs.a_pass_doubles_runs(@rows[..@size], @width, merge.are_slots_rising)
       swap(edit @rows, edit @merged)
       @width = min(2 * @width, @size)
-      proof runs.first_two_runs(@rows[..@size], @width)
-      merge = Merge.new(0, @width, @size)
+      proof runs.first_two_runs(@rows[..@size], @width, merge.are_slots_rising)
+      merge = Merge.new(0, @width, @size, merge.are_slots_rising)
     }
   }
 
@@ -204,7 +208,7 @@ pub fn MergeSort.unload(edit self, edit buffer: List<Row<K, V>>) -> Size {
   claim identical(buffer, old @rows) and identical(@rows, old buffer)
 
   swap(edit @rows, edit buffer)
-  @merge = Merge.new(0, @width, 0)
+  @merge = Merge.new(0, @width, 0, @merge.are_slots_rising)
   replace(edit @size, 0)
 }
 
@@ -229,6 +233,6 @@ pub fn MergeSort.unload_spliced(edit self, edit buffer: List<Row<K, V>>) {
   claim @size == 0 and @capacity() == (old self).capacity()
 
   swap(edit @merged, edit buffer)
-  @merge = Merge.new(0, @width, 0)
+  @merge = Merge.new(0, @width, 0, @merge.are_slots_rising)
   @size = 0
 }

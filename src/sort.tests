@@ -9,7 +9,7 @@ const blank = TestRow { slot: 0, key: -1, value: () }
 fn check_sort(keys: [Int], allowance: Size) {
   rows = List.filled_by(keys.size, slot => TestRow { slot, key: keys[slot], value: () })
   var sort = MergeSort.new(rows.size + 2, blank), steps_left = steps_to_sort(rows.size)
-  sort.load(rows.map(row => some(row)))
+  sort.load(rows.map(row => some(row)), are_slots_rising: true)
   while steps_left > 0 {
     expect not sort.is_done()
     steps = sort.advance(allowance)
@@ -49,8 +49,8 @@ test "every size up to 130 is sorted, whatever order it starts in" {
 
 test "rows can be loaded in parts, and empty slots are skipped" {
   var sort = MergeSort.new(4, blank), buffer = List.filled(4, blank)
-  sort.load([some(TestRow { ..blank, key: 7 }), none])
-  sort.load([none, some(TestRow { ..blank, key: 5 })])
+  sort.load([some(TestRow { ..blank, key: 7 }), none], are_slots_rising: true)
+  sort.load([none, some(TestRow { ..blank, key: 5 })], are_slots_rising: true)
   expect sort.advance(9) == 2 and sort.unload(edit buffer) == 2
   expect buffer[..2].map(row => row.key) == [5, 7] and sort.size == 0
 }
@@ -61,7 +61,7 @@ test "equal keys end in the order of their slots, whatever order they were loade
     var rows = List.filled_by(size, slot => TestRow { slot, key: rng.below(3), value: () })
     rng.shuffle(edit rows)
     var sort = MergeSort.new(size, blank), buffer = List.filled(size, blank)
-    sort.load(rows.map(row => some(row)))
+    sort.load(rows.map(row => some(row)), are_slots_rising: false)
     while not sort.is_done() { _ = sort.advance(1 + rng.below(40)) }
     expect sort.unload(edit buffer) == size
     expect buffer == rows.sorted_by(row => (row.key, row.slot))

@@ -235,7 +235,7 @@ fn gather<K: Plain + Ordered + Key, V: Plain>(
       picked(slots.contents(), slots.changed.items()[..at + 1]),
       slots.changed_contents()[..at + 1],
     )
-    sort.load(slots.look_at_changed(at))
+    sort.load(slots.look_at_changed(at), are_slots_rising: false)
   }
 }
 
