@@ -175,19 +175,19 @@ The proofs count comparisons and moves, and not time, so measure a tick on your 
 
 | Rows | Making the table | Ticks of 1,000 steps | A median tick | The longest tick | The longest in the first round | A whole round | Std's sort, which can't pause |
 |-:|-:|-:|-:|-:|-:|-:|-:|
-| 1,000 | 0.05 ms | 11 | 2 µs | 6 µs | 5 µs | 0.03 ms | 0.02 ms |
-| 100,000 | 2 ms | 1,800 | 2 µs | 87 µs | 38 µs | 5 ms | 3 ms |
-| 1,000,000 | 16 ms | 21,000 | 4 µs | 520 µs | 132 µs | 96 ms | 46 ms |
+| 1,000 | 0.06 ms | 11 | 2 µs | 5 µs | 5 µs | 0.02 ms | 0.01 ms |
+| 100,000 | 2 ms | 1,800 | 2 µs | 33 µs | 23 µs | 4 ms | 3 ms |
+| 1,000,000 | 14 ms | 21,000 | 3 µs | 137 µs | 58 µs | 85 ms | 40 ms |
 
 It then times nine updates of the same table, each after puts to different random slots:
 
 | Rows | Changes | An update's ticks | A median tick | The longest tick | A whole update | An ordinary round's ticks | A whole ordinary round |
 |-:|-:|-:|-:|-:|-:|-:|-:|
-| 1,000 | 10 | 2 | 4 µs | 6 µs | 0.005 ms | 11 | 0.03 ms |
-| 4,000 | 11 | 5 | 4 µs | 7 µs | 0.02 ms | 52 | 0.12 ms |
-| 100,000 | 100 | 102 | 4 µs | 23 µs | 0.4 ms | 1,800 | 5 ms |
-| 1,000,000 | 1,000 | 1,014 | 5 µs | 70 µs | 5 ms | 21,000 | 96 ms |
+| 1,000 | 10 | 2 | 3 µs | 6 µs | 0.005 ms | 11 | 0.02 ms |
+| 4,000 | 11 | 5 | 3 µs | 6 µs | 0.015 ms | 52 | 0.1 ms |
+| 100,000 | 100 | 102 | 4 µs | 23 µs | 0.4 ms | 1,800 | 4 ms |
+| 1,000,000 | 1,000 | 1,014 | 5 µs | 40 µs | 5 ms | 21,000 | 85 ms |
 
 **An update's median tick takes up to twice as long as an ordinary round's,** so measure both kinds when you choose an allowance.
 
-The longest tick in any of those runs took 2.7 ms. That machine can interrupt a program at any time, and a rare tick of a few milliseconds turns up there in late rounds as well as first ones.
+The longest tick in any of those runs took 1.3 ms. That machine can interrupt a program at any time, and a rare tick of a few milliseconds turns up there in late rounds as well as first ones.
