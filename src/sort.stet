@@ -166,6 +166,7 @@ pub fn MergeSort.advance(edit self, allowance: Size) -> Size {
     invariant steps + steps_from(merge, @width, @size) == (old self).steps_left()
     invariant Row.is_before.calls.size <= steps and Row.move_to.calls.size == steps
 
+    // Each pass only reorders the rows, and the input isn't touched until the pass has ended.
     invariant is_pass_on_track(@rows, @merged, @size, @width, merge)
     invariant is_permutation(@rows[..@size], (old self).contents())
     invariant if allowance == 0 { identical(@rows, old @rows) }
