@@ -1,7 +1,7 @@
 # Notes
 
 ## Open questions about the spec
-None.
+- **May `submit` make two moves, even where the allowance is 1?** The ticket on canceling doesn't mention the changes that a round has taken but not yet applied. Rule 5 says that they can't be lost, so they wait again, and the list has to have room for them. So when those and the newer changes already add up to `waiting`, `submit` applies the oldest before it stores its own. It used to make one move at most. The alternatives were to refuse such a cancel, or to let the next round exceed `worst_case()`. SPEC.md's "no call exceeds its work allowance" is taken to be about ticks, as in rule 1.
 
 ## Rules that must always hold
 A round is an ordinary one or an update, and each rule covers both.
@@ -10,7 +10,7 @@ A round is an ordinary one or an update, and each rule covers both.
 2. No round takes more steps or ticks than it announced before it started.
 3. I never see a half-sorted table. Until a round finishes, I see the previous finished order.
 4. A finished order is sorted, and has each row that the table had when the round started, once.
-5. A change is either refused to my face, leaving everything as it was, or takes effect in the next round that starts.
+5. A change is either refused to my face, leaving everything as it was, or takes effect in the next round that starts and isn't canceled.
 6. Once the table is made, nothing allocates, recurses or panics. That covers being refused, matching on the reason and reading its `name`. Making a text of a refusal, or saving an order in a list, is my own work, and may allocate.
 7. Once my table is made, using it never makes its memory grow.
 8. The blank row that I choose makes no difference to any later call.
@@ -19,16 +19,22 @@ A round is an ordinary one or an update, and each rule covers both.
 11. Moving a table loses no row, waiting change or progress, and takes no new memory. Handing one to or from a `shared` or `locked` provider, through a port, is outside this rule.
 12. An update ends with exactly the rows, in exactly the order, that an ordinary round would have given.
 13. Asking for an update never announces more than an ordinary round would.
+14. Canceling takes a fixed amount of work, however large the table is and however far the round has got.
+15. Canceling never changes what readers see.
 
 ## Other rules
 - A put replaces the row in its slot. Removing from an empty slot is accepted and does nothing.
 - Every waiting change takes a place in the list, even if a later one is for the same slot.
-- A round starts only when the caller says so, and can't be canceled. One may be started with no new changes.
+- A round starts only when the caller says so. One may be started with no new changes.
+- A cancel ends a running round of either kind at once, and says whether it did. With no round running, it changes nothing.
+- After a cancel, the table is between rounds, a round is due, and either kind can start.
+- The changes that a canceled round hadn't applied wait again, ahead of those that were waiting.
+- An update after a cancel counts each waiting change, and each slot that has changed since the last finished order.
 - Only `Table.new` does work that grows with the table. A tick's grows with its steps, and every other call's is fixed.
 - Every tick of a round but the last takes its whole allowance.
 - The steps that a round takes never depend on the keys.
 - A slot counts as changed even if its changes left it as it was.
 - Recording which slots have changed takes at most 16 bytes for each slot, whatever the rows are.
 - Readers see no rows until the first round has finished.
-- Between rounds, `progress` keeps the last round's figures, and `percent()` is 100. Before the first round, it doesn't report an update.
+- Between rounds, `progress` keeps the last round's figures, and `percent()` is 100, or where it had got to if that round was canceled. Before the first round, it reports neither an update nor a cancel.
 - `waiting` may be 0, and then changes are accepted only between rounds. `slots` and `allowance` are at least 1.
