@@ -74,7 +74,7 @@ pub fn reading_takes_no_steps(
   claim Row.is_before.calls.size + Row.move_to.calls.size + Slots.apply.calls.size == 0
   claim never uses Slots.look_at
   claim never uses Slots.look_at_changed
-  claim never uses SlotSet.pop
+  claim never uses SlotSet.retire
   claim terminates
   claim never panics
   claim never allocates

@@ -79,10 +79,7 @@ pub unique type Table<K: Plain + Ordered + Key, V: Plain> {
 
   // Only the changed slots differ from what readers see. Between rounds, the changes are either all
   // waiting or all made.
-  claim if not @progress.is_running or (@progress.is_update and @round_changes.size() > 0) {
-    is_permutation(@published[..@published_size], rows_in(@slots.settled_contents()))
-  }
-
+  claim is_permutation(@published[..@published_size], rows_in(@slots.settled_contents()))
   claim @progress.is_running or @waiting.size() == 0 or @slots.changed.size == 0
 
   // The buffers have the sizes that the limits give.
@@ -210,7 +207,7 @@ pub fn Table.submit(edit self, change: Change<K, V>) fails Refusal {
   claim Slots.apply.calls.size + ChangeList.push.calls.size <= 1
   claim never uses Slots.look_at
   claim never uses Slots.look_at_changed
-  claim never uses SlotSet.pop
+  claim never uses SlotSet.retire
   claim terminates
   claim never panics
   claim never allocates
@@ -310,7 +307,7 @@ pub fn Table.start(edit self) -> Work fails Refusal {
   claim row.Row.is_before.calls.size + row.Row.move_to.calls.size + Slots.apply.calls.size == 0
   claim never uses Slots.look_at
   claim never uses Slots.look_at_changed
-  claim never uses SlotSet.pop
+  claim never uses SlotSet.retire
   claim never uses ChangeList.push
   claim terminates
   claim never panics
@@ -352,7 +349,7 @@ pub fn Table.start_update(edit self) -> Work fails Refusal {
   claim row.Row.is_before.calls.size + row.Row.move_to.calls.size + Slots.apply.calls.size == 0
   claim never uses Slots.look_at
   claim never uses Slots.look_at_changed
-  claim never uses SlotSet.pop
+  claim never uses SlotSet.retire
   claim never uses ChangeList.push
   claim terminates
   claim never panics
@@ -402,13 +399,13 @@ pub fn Table.tick(edit self) -> Status {
     to - from <= @progress.used.steps - old @progress.used.steps
   }
 
-  // An update looks at slots one at a time instead, and no step clears more than one slot's mark.
+  // An update looks at slots one at a time instead, and no step retires more than one slot's mark.
   claim if @progress.is_update { Slots.look_at never called }
   claim if not @progress.is_update {
     Slots.look_at_changed never called and SlotSet.has never called
   }
 
-  claim Slots.look_at_changed.calls.size + SlotSet.has.calls.size + SlotSet.pop.calls.size
+  claim Slots.look_at_changed.calls.size + SlotSet.has.calls.size + SlotSet.retire.calls.size
     <= @progress.used.steps - old @progress.used.steps
 
   claim terminates
@@ -455,6 +452,7 @@ pub fn Table.tick(edit self) -> Status {
   @progress.used.ticks += 1
   if not is_finished { return :working }
 
+  @slots.settle()
   @progress.is_running = false
   :finished
 }

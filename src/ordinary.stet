@@ -14,7 +14,7 @@ pub type Ordinary {
 pub fn Ordinary.new() -> Ordinary { Ordinary { gathered: 0 } }
 
 // The sort has the rows that have been gathered, and the rest of the gathering has a step for each
-// slot that's still marked as changed.
+// changed slot that hasn't been retired.
 pub spec fn Ordinary.fits<K: Plain + Ordered + Key, V: Plain>(
   self,
   slots: Slots<K, V>,
@@ -24,7 +24,7 @@ pub spec fn Ordinary.fits<K: Plain + Ordered + Key, V: Plain>(
 
   all = slots.contents()
   sort.capacity() == all.size
-    and slots.changed.size <= all.size - @gathered
+    and slots.changed.size - slots.changed.retired_count <= all.size - @gathered
     and if @gathered < all.size {
       identical(sort.contents(), rows_in(all[..@gathered]))
     } else {
@@ -68,6 +68,7 @@ pub fn Ordinary.advance<K: Plain + Ordered + Key, V: Plain>(
   spec steps_before = (old self).steps_left(old slots, old sort)
   claim @fits(slots, sort)
   claim result == min(allowance, steps_before) and @steps_left(slots, sort) == steps_before - result
+  claim identical(slots.settled_contents(), (old slots).settled_contents())
   claim identical(slots.contents(), (old slots).contents())
     and sort.capacity() == (old sort).capacity()
   claim if allowance == 0 { @gathered == old @gathered and sort.size == old sort.size }
@@ -75,11 +76,12 @@ pub fn Ordinary.advance<K: Plain + Ordered + Key, V: Plain>(
   // Once no step is left, the new order is ready to unload.
   claim (result == steps_before) == (@gathered == sort.capacity() and sort.has_no_pass_left())
   claim if result == steps_before {
-    is_permutation(sort.contents(), rows_in(slots.contents())) and slots.changed.size == 0
+    is_permutation(sort.contents(), rows_in(slots.contents()))
+      and slots.changed.retired_count == slots.changed.size
   }
 
   claim Row.is_before.calls.size <= result and Row.move_to.calls.size <= result
-  claim SlotSet.pop.calls.size <= result and Slots.look_at.calls.size <= 1
+  claim SlotSet.retire.calls.size <= result and Slots.look_at.calls.size <= 1
   claim every Slots.look_at(_, from, to) returned _ { to - from <= result }
 
   // The gathering either ends or uses up the allowance, so the sort can't begin before it has
@@ -92,8 +94,8 @@ pub fn Ordinary.advance<K: Plain + Ordered + Key, V: Plain>(
     sort.load(slots.look_at(@gathered, @gathered + steps), are_slots_rising: true)
     @gathered += steps
 
-    // No more slots have changed than there are, so the same steps can settle them all.
-    slots.settle(min(steps, slots.changed.size))
+    // No more slots have changed than there are, so the same steps can retire them all.
+    slots.retire(steps)
   }
 
   steps + sort.advance(allowance - steps)

@@ -151,13 +151,22 @@ pub fn Slots.apply(edit self, change: Change<K, V>) {
   }
 }
 
-// Forgets that this many of the changed slots have changed, since a round has taken their rows.
-// Each of them is one step.
-pub fn Slots.settle(edit self, count: Size) {
-  require count <= @changed.size
+// Gets up to this many more of the changed slots ready to settle. Each of them is one step.
+pub fn Slots.retire(edit self, most: Size) {
+  claim identical(@rows, old @rows) and identical(@settled, old @settled) and @filled == old @filled
+  claim @changed.items() == (old @changed).items()
+  claim @changed.retired_count == min(old @changed.retired_count + most, @changed.size)
+  claim SlotSet.retire.calls.size <= most
+
+  for _ in 0..min(most, @changed.size - @changed.retired_count) { @changed.retire() }
+}
+
+// Forgets which slots have changed, since readers now see their rows.
+pub fn Slots.settle(edit self) {
+  require @changed.retired_count == @changed.size
   claim identical(@rows, old @rows) and identical(@settled, @rows) and @filled == old @filled
-  claim @changed.size == old @changed.size - count and SlotSet.pop.calls.size == count
+  claim @changed.size == 0
 
   @settled = proof_only(@rows)
-  for _ in 0..count { @changed.pop() }
+  @changed.clear()
 }

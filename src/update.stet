@@ -1,5 +1,5 @@
 // What an update does once its changes have been applied. It gathers the rows of the changed slots,
-// sorts just those, splices them into the last finished order, and forgets that they had changed.
+// sorts just those, splices them into the last finished order, and retires their marks.
 
 import ./changed_rows { picked_slots_differ, splicing_keeps_order, splicing_keeps_rows }
 import ./row { Row, is_ordered, rows_in }
@@ -13,13 +13,17 @@ pub type Update {
   gathered: Size,
   splice: Splice,
   is_spliced: Bool,
+  // The steps since the splice. Each changed slot gets one, even if a canceled round retired it.
+  retiring_steps: Size,
 }
 
 pub fn Update.new() -> Update {
-  Update { gathered: 0, splice: Splice.new(), is_spliced: false }
+  Update { gathered: 0, splice: Splice.new(), is_spliced: false, retiring_steps: 0 }
 }
 
-pub spec fn Update.is_new(self) -> Bool { @gathered == 0 and @splice.is_new() and not @is_spliced }
+pub spec fn Update.is_new(self) -> Bool {
+  @gathered == 0 and @splice.is_new() and not @is_spliced and @retiring_steps == 0
+}
 
 // The phases come in order, and each has room for its output. This compares no keys, so that it can
 // be a `proved require`.
@@ -33,13 +37,16 @@ pub spec fn Update.fits<K: Plain + Ordered + Key, V: Plain>(
 
   if sort.capacity() != slots.contents().size { return false }
   if @is_spliced {
-    return sort.has_no_pass_left() and @splice.size <= sort.capacity()
+    return sort.has_no_pass_left()
+      and @splice.size <= sort.capacity()
+      and @retiring_steps <= slots.changed.retired_count
   }
 
   fresh = rows_in(slots.changed_contents())
   is_permutation(order, rows_in(slots.settled_contents()))
     and @splice.fits(order, slots.changed.items(), fresh.size, sort.capacity())
     and @gathered <= slots.changed.size
+    and @retiring_steps == 0
     and if @gathered < slots.changed.size {
       identical(sort.contents(), rows_in(slots.changed_contents()[..@gathered]))
         and @splice.is_new()
@@ -101,7 +108,7 @@ pub spec fn Update.steps_left<K: Plain + Ordered + Key, V: Plain>(
 ) -> Int {
   opaque
 
-  if @is_spliced { return slots.changed.size }
+  if @is_spliced { return slots.changed.size - @retiring_steps }
   fresh_size = rows_in(slots.changed_contents()).size
   ungathered = slots.changed.size - @gathered
   sorting = if ungathered > 0 { steps_in_passes(1, fresh_size) } else { sort.steps_left() }
@@ -123,6 +130,7 @@ pub fn Update.advance<K: Plain + Ordered + Key, V: Plain>(
   claim if was_on_track { @is_on_track(slots, sort, order) }
   claim result == min(allowance, steps_before)
   claim @steps_left(slots, sort, order.size) == steps_before - result
+  claim identical(slots.settled_contents(), (old slots).settled_contents())
   claim identical(slots.contents(), (old slots).contents())
     and sort.capacity() == (old sort).capacity()
 
@@ -130,8 +138,7 @@ pub fn Update.advance<K: Plain + Ordered + Key, V: Plain>(
   claim if result < allowance {
     sort.has_no_pass_left()
       and @splice.size <= sort.capacity()
-      and slots.changed.size == 0
-      and identical(slots.settled_contents(), slots.contents())
+      and slots.changed.retired_count == slots.changed.size
   }
 
   claim if result < allowance and was_on_track { @has_new_order(slots, sort) }
@@ -140,7 +147,8 @@ pub fn Update.advance<K: Plain + Ordered + Key, V: Plain>(
   }
 
   claim Row.is_before.calls.size <= result and Row.move_to.calls.size <= result
-  claim Slots.look_at_changed.calls.size + SlotSet.has.calls.size + SlotSet.pop.calls.size <= result
+  claim Slots.look_at_changed.calls.size + SlotSet.has.calls.size + SlotSet.retire.calls.size
+    <= result
 
   var steps = 0
   if not @is_spliced {
@@ -153,8 +161,9 @@ pub fn Update.advance<K: Plain + Ordered + Key, V: Plain>(
     @is_spliced = true
   }
 
-  count = min(allowance - steps, slots.changed.size)
-  slots.settle(count)
+  count = min(allowance - steps, slots.changed.size - @retiring_steps)
+  slots.retire(count)
+  @retiring_steps += count
   steps + count
 }
 
