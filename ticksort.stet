@@ -51,9 +51,8 @@ pub unique type Table<K: Plain + Ordered + Key, V: Plain> {
   // Whether a change has been accepted since the last round started.
   has_new_changes: Bool,
   slots: Slots<K, V>,
-  // `start` swaps these two, so the whole waiting list is free again as soon as a round starts.
-  waiting: ChangeList<K, V>,
-  round_changes: ChangeList<K, V>,
+  // This has room for `limits.waiting` twice over, so that many can wait behind a round's own.
+  changes: ChangeList<K, V>,
   // How far a round of each kind has got. `progress` says which kind is running.
   ordinary: Ordinary,
   update: Update,
@@ -72,7 +71,7 @@ pub unique type Table<K: Plain + Ordered + Key, V: Plain> {
   claim @published_size <= @published.size and is_ordered(@published[..@published_size])
 
   // If no round is running or due, readers see every change that was ever accepted.
-  claim @has_new_changes or @waiting.size() == 0
+  claim @has_new_changes or @changes.waiting_count == 0
   claim if not @has_new_changes and not @progress.is_running {
     is_permutation(@published[..@published_size], rows_in(@slots.contents()))
   }
@@ -80,19 +79,18 @@ pub unique type Table<K: Plain + Ordered + Key, V: Plain> {
   // Only the changed slots differ from what readers see. Between rounds, the changes are either all
   // waiting or all made.
   claim is_permutation(@published[..@published_size], rows_in(@slots.settled_contents()))
-  claim @progress.is_running or @waiting.size() == 0 or @slots.changed.size == 0
+  claim @progress.is_running or @changes.waiting_count == 0 or @slots.changed.size == 0
 
   // The buffers have the sizes that the limits give.
   claim @slots.contents().size == @limits.slots and @sort.capacity() == @limits.slots
   claim @published.size == @limits.slots
-  claim @waiting.capacity() == @limits.waiting and @round_changes.capacity() == @limits.waiting
-  claim @waiting.fits(@limits.slots) and @round_changes.fits(@limits.slots)
-  claim not @waiting.is_partly_applied()
+  claim @changes.capacity() == 2 * @limits.waiting and @changes.fits(@limits.slots)
+  claim @changes.waiting_count <= @limits.waiting and @changes.taken_count <= @limits.waiting
 
   // The phases come in order: apply the changes, and then put the rows in order.
-  claim @round_changes.size() == 0 or (@progress.is_running and @ordinary.gathered == 0)
-  claim (@progress.is_running and @round_changes.size() == 0) or @sort.size == 0
-  claim (@progress.is_running and @round_changes.size() == 0 and @progress.is_update)
+  claim @changes.taken_count == 0 or (@progress.is_running and @ordinary.gathered == 0)
+  claim (@progress.is_running and @changes.taken_count == 0) or @sort.size == 0
+  claim (@progress.is_running and @changes.taken_count == 0 and @progress.is_update)
     or @update.is_new()
   claim if @progress.is_running and not @progress.is_update { @ordinary.fits(@slots, @sort) }
   claim if @progress.is_running and @progress.is_update {
@@ -112,11 +110,11 @@ pub unique type Table<K: Plain + Ordered + Key, V: Plain> {
 
 // What each slot holds once the running round's changes are made. This is what that round sorts.
 pub spec fn Table.snapshot(self) -> [Row<K, V>?] {
-  after_changes(@slots.contents(), @round_changes.pending())
+  after_changes(@slots.contents(), @changes.taken())
 }
 
 // What each slot holds once every accepted change is made.
-pub spec fn Table.latest(self) -> [Row<K, V>?] { after_changes(@snapshot(), @waiting.pending()) }
+pub spec fn Table.latest(self) -> [Row<K, V>?] { after_changes(@snapshot(), @changes.waiting()) }
 
 // Between rounds, the different slots that changes have named without having to wait, since the
 // last round started.
@@ -126,11 +124,11 @@ pub spec fn Table.changed_slots(self) -> [Size] {
 
 // The changes that the next update's announcement counts.
 pub spec fn Table.change_count(self) -> Size {
-  if @waiting.size() > 0 { @waiting.size() } else { @changed_slots().size }
+  if @changes.waiting_count > 0 { @changes.waiting_count } else { @changed_slots().size }
 }
 
 spec fn Table.most_steps_left(self) -> Int {
-  pending = @round_changes.size()
+  pending = @changes.taken_count
   if @progress.is_update {
     // The one step more is for publishing.
     if pending == 0 {
@@ -160,8 +158,7 @@ pub fn Table.new(limits: Limits, blank: Row<K, V>) -> Table<K, V> {
     progress: Progress {},
     has_new_changes: false,
     slots: Slots.new(limits.slots, blank),
-    waiting: ChangeList.new(limits.waiting),
-    round_changes: ChangeList.new(limits.waiting),
+    changes: ChangeList.new(2 * limits.waiting),
     ordinary: Ordinary.new(),
     update: Update.new(),
     sort: MergeSort.new(limits.slots, blank),
@@ -174,7 +171,7 @@ pub fn Table.new(limits: Limits, blank: Row<K, V>) -> Table<K, V> {
 pub fn Table.rows(self) -> [Row<K, V>] { @published[..@published_size] }
 
 // How many changes are in the waiting list.
-pub fn Table.waiting_count(self) -> Size { @waiting.size() }
+pub fn Table.waiting_count(self) -> Size { @changes.waiting_count }
 
 // Accepts a change, which readers will see when the next round to start has finished. Between
 // rounds, a change only waits if others are waiting, so a new table can be filled at once.
@@ -216,10 +213,10 @@ pub fn Table.submit(edit self, change: Change<K, V>) fails Refusal {
   if change.slot() >= @limits.slots { fail :no_such_slot }
 
   // A change mustn't reach the slots while a round reads them, or overtake one that's waiting.
-  if @progress.is_running or @waiting.size() > 0 {
-    if @waiting.is_full() { fail :waiting_list_is_full }
-    proof changes.newest_change_is_last(@snapshot(), @waiting.pending(), change)
-    @waiting.push(change)
+  if @progress.is_running or @changes.waiting_count > 0 {
+    if @changes.waiting_count == @limits.waiting { fail :waiting_list_is_full }
+    proof changes.newest_change_is_last(@snapshot(), @changes.waiting(), change)
+    @changes.push(change)
   } else {
     @slots.apply(change)
   }
@@ -247,11 +244,11 @@ pub fn Table.next_round(self) -> Work {
   claim result.steps >= between_rounds.steps and result.ticks >= between_rounds.ticks
 
   // Any change that hasn't been applied yet may add a row.
-  rows = min(@slots.filled + @round_changes.size() + @waiting.size(), @limits.slots)
-  proof changes.each_change_adds_at_most_a_row(@slots.contents(), @round_changes.pending())
+  rows = min(@slots.filled + @changes.taken_count + @changes.waiting_count, @limits.slots)
+  proof changes.each_change_adds_at_most_a_row(@slots.contents(), @changes.taken())
   proof more_rows_take_more_steps(1, most_rows, rows)
   proof more_rows_take_more_steps(1, rows, @limits.slots)
-  @limits.work_for(rows, changes: @waiting.size())
+  @limits.work_for(rows, changes: @changes.waiting_count)
 }
 
 // What `start_update` would announce, if no more changes come before it's called.
@@ -272,13 +269,13 @@ pub fn Table.next_update(self) -> Work {
       or (result.steps >= update_then.steps and result.ticks >= update_then.ticks)
   }
 
-  proof changes.each_change_adds_at_most_a_row(@slots.contents(), @round_changes.pending())
+  proof changes.each_change_adds_at_most_a_row(@slots.contents(), @changes.taken())
   update_work = if @progress.is_running {
     // Any change that the round hasn't applied yet may add a row.
-    rows = min(@slots.filled + @round_changes.size(), @limits.slots)
-    @limits.update_work_for(rows, changes: @waiting.size())
+    rows = min(@slots.filled + @changes.taken_count, @limits.slots)
+    @limits.update_work_for(rows, changes: @changes.waiting_count)
   } else {
-    count = if @waiting.size() > 0 { @waiting.size() } else { @slots.changed.size }
+    count = if @changes.waiting_count > 0 { @changes.waiting_count } else { @slots.changed.size }
     @limits.update_work_for(@published_size, changes: count)
   }
 
@@ -316,7 +313,7 @@ pub fn Table.start(edit self) -> Work fails Refusal {
 
   if @progress.is_running { fail :round_is_running }
   @progress = Progress { is_running: true, announced: @next_round() }
-  swap(edit @waiting, edit @round_changes)
+  @changes.take_waiting()
   @ordinary = Ordinary.new()
   @has_new_changes = false
   @progress.announced
@@ -416,15 +413,15 @@ pub fn Table.tick(edit self) -> Status {
   if not @progress.is_running { return :idle }
 
   // Each phase either ends or uses up the allowance, so none begins before the one above has ended.
-  var steps = @round_changes.apply_to(edit @slots, @limits.allowance)
+  var steps = @changes.apply_to(edit @slots, @limits.allowance)
   var is_finished = false
   if @progress.is_update {
     order = @published[..@published_size]
-    proof if (old @round_changes).size() > 0 { @update.can_begin(@slots, @sort, order) }
+    proof if old @changes.taken_count > 0 { @update.can_begin(@slots, @sort, order) }
     proof more_rows_take_more_steps(
       1,
-      @slots.changed.size + @round_changes.size(),
-      old @slots.changed.size + (old @round_changes).size(),
+      @slots.changed.size + @changes.taken_count,
+      old @slots.changed.size + old @changes.taken_count,
     )
 
     steps += @update.advance(edit @slots, edit @sort, order, @limits.allowance - steps)
@@ -436,11 +433,11 @@ pub fn Table.tick(edit self) -> Status {
       steps += 1
     }
   } else {
-    proof if (old @round_changes).size() > 0 { @ordinary.can_begin(@slots, @sort) }
+    proof if old @changes.taken_count > 0 { @ordinary.can_begin(@slots, @sort) }
     proof more_rows_take_more_steps(
       1,
-      min(@slots.filled + @round_changes.size(), @limits.slots),
-      min(old @slots.filled + (old @round_changes).size(), @limits.slots),
+      min(@slots.filled + @changes.taken_count, @limits.slots),
+      min(old @slots.filled + old @changes.taken_count, @limits.slots),
     )
 
     steps += @ordinary.advance(edit @slots, edit @sort, @limits.allowance - steps)

@@ -1,27 +1,34 @@
-// A bounded list of changes that is filled, and then applied from its oldest change to its newest.
+// A bounded list of the changes that haven't reached the slots, from the oldest to the newest. A
+// round takes all that are waiting when it starts, and newer ones wait behind those.
 
 import ./memory { resident_list }
 import ./row { Row, rows_in }
 import ./slots { Change, Slots }
 
-// The changes that haven't been applied are those in applied..end.
+// It's a ring that begins at `first`, with the running round's changes and then the waiting ones.
 pub type ChangeList<K: Plain + Ordered + Key, V: Plain> {
   changes: List<Change<K, V>>,
-  applied: Size,
-  end: Size,
+  first: Size,
+  pub readonly taken_count: Size,
+  pub readonly waiting_count: Size,
 }
-  claim @applied <= @end <= @changes.size and (@applied < @end or @end == 0)
+  claim @taken_count + @waiting_count <= @changes.size and @first < max(@changes.size, 1)
 
 pub spec fn ChangeList.capacity(self) -> Int { @changes.size }
 
-pub spec fn ChangeList.pending(self) -> [Change<K, V>] { @changes[@applied..@end] }
+// The running round's changes that haven't been applied.
+pub spec fn ChangeList.taken(self) -> [Change<K, V>] { @unrolled()[..@taken_count] }
 
-pub spec fn ChangeList.is_partly_applied(self) -> Bool { @applied > 0 }
+pub spec fn ChangeList.waiting(self) -> [Change<K, V>] {
+  @unrolled()[@taken_count..@taken_count + @waiting_count]
+}
+
+spec fn ChangeList.unrolled(self) -> [Change<K, V>] { @changes[@first..] + @changes[..@first] }
 
 // A `proved require` uses this, so it mustn't call ordinary code such as `Change.slot`.
 // test/importer.sh checks that.
 pub spec fn ChangeList.fits(self, slot_count: Int) -> Bool {
-  every at in @applied..@end { @changes[at].fits(slot_count) }
+  every change in @changes { change.fits(slot_count) }
 }
 
 // What the slots hold after these changes have been made in order.
@@ -64,31 +71,47 @@ pub proof fn each_change_adds_at_most_a_row<K: Plain + Ordered + Key, V: Plain>(
 }
 
 pub fn ChangeList.new(capacity: Size) -> ChangeList<K, V> {
-  ChangeList { changes: resident_list(capacity, :remove(0)), applied: 0, end: 0 }
+  changes = resident_list(capacity, Change<K, V>.remove(0))
+  ChangeList { changes, first: 0, taken_count: 0, waiting_count: 0 }
 }
 
-pub fn ChangeList.size(self) -> Size { @end - @applied }
+pub fn ChangeList.is_full(self) -> Bool { @taken_count + @waiting_count == @changes.size }
 
-pub fn ChangeList.is_full(self) -> Bool { @end == @changes.size }
+// Where the change is that has this many older ones.
+fn ChangeList.place(self, older: Size) -> Size {
+  require older <= @changes.size
+
+  at = @first + older
+  if at < @changes.size { at } else { at - @changes.size }
+}
 
 pub fn ChangeList.push(edit self, change: Change<K, V>) {
   require not @is_full()
-  claim identical(@pending(), (old self).pending() + [change])
+  claim identical(@waiting(), (old self).waiting() + [change])
+  claim identical(@taken(), (old self).taken())
 
-  @changes[@end] = change
-  @end += 1
+  @changes[@place(@taken_count + @waiting_count)] = change
+  @waiting_count += 1
 }
 
-// Applies as many changes as are allowed, at one step each, and returns how many that was. The list
-// gets its room back once all of them have been applied.
+// Gives every waiting change to a round that's starting.
+pub fn ChangeList.take_waiting(edit self) {
+  require @taken_count == 0
+
+  (@taken_count, @waiting_count) = (@waiting_count, 0)
+}
+
+// Applies as many of the round's changes as are allowed, at one step each, and returns how many
+// that was.
 pub fn ChangeList.apply_to(edit self, edit slots: Slots<K, V>, allowance: Size) -> Size {
   proved require @fits(slots.contents().size)
-  claim result == min(allowance, (old self).size()) and @size() == (old self).size() - result
+  claim result == min(allowance, old @taken_count) and @taken_count == old @taken_count - result
+  claim identical(@waiting(), (old self).waiting())
   claim slots.contents().size == (old slots).contents().size
     and slots.filled <= old slots.filled + result
   claim identical(
-    after_changes(slots.contents(), @pending()),
-    after_changes((old slots).contents(), (old self).pending()),
+    after_changes(slots.contents(), @taken()),
+    after_changes((old slots).contents(), (old self).taken()),
   )
   claim identical(slots.settled_contents(), (old slots).settled_contents())
     and slots.changed.size <= old slots.changed.size + result
@@ -96,17 +119,16 @@ pub fn ChangeList.apply_to(edit self, edit slots: Slots<K, V>, allowance: Size) 
   claim if result == 0 { identical(slots, old slots) }
   claim @fits(slots.contents().size) and @capacity() == (old self).capacity()
 
-  count = min(allowance, @size())
+  count = min(allowance, @taken_count)
   for done in 0..count {
     invariant identical(
-      after_changes(slots.contents(), @changes[@applied + done..@end]),
-      after_changes((old slots).contents(), @pending()),
+      after_changes(slots.contents(), @taken()[done..]),
+      after_changes((old slots).contents(), @taken()),
     )
 
-    slots.apply(@changes[@applied + done])
+    slots.apply(@changes[@place(done)])
   }
 
-  @applied += count
-  if @applied == @end { (@applied, @end) = (0, 0) }
+  (@first, @taken_count) = (@place(count), @taken_count - count)
   count
 }

@@ -52,3 +52,14 @@ test "with no waiting list, changes are accepted only between rounds" {
   run_round(edit table)
   expect keys(table) == [1, 2]
 }
+
+test "changes keep their order as the list goes around its ring" {
+  var table = new_table(Limits { slots: 2, waiting: 4, allowance: each(1, 3, 50) })
+  count = each(2..=4)
+  for round in 0..10 {
+    _ = table.start()
+    for at in 1..=count { table.submit(put(at % 2, round * count + at)) }
+    _ = finish_round(edit table)
+    if round > 0 { expect keys(table) == [round * count - 1, round * count] }
+  }
+}
