@@ -1,7 +1,7 @@
 # Notes
 
 ## Open questions about the spec
-- **May `submit` make two moves, even where the allowance is 1?** The ticket on canceling doesn't mention the changes that a round has taken but not yet applied. Rule 5 says that they can't be lost, so they wait again, and the list has to have room for them. So when those and the newer changes already add up to `waiting`, `submit` applies the oldest before it stores its own. It used to make one move at most. The alternatives were to refuse such a cancel, or to let the next round exceed `worst_case()`. SPEC.md's "no call exceeds its work allowance" is taken to be about ticks, as in rule 1.
+- **Is it all right that a round after a cancel can announce up to `waiting` steps more than `worst_case()`?** The ticket on canceling doesn't mention the changes that a round has taken but not yet applied. By rule 5 they wait again, so a cancel can leave up to `2 * waiting` in the list, and the next round takes them all. Until no more than `waiting` of those are left, the list has less room than usual. Each alternative breaks something that was asked for: refusing such a cancel, raising `worst_case()` for programs that never cancel, or having `submit` make two moves, which can exceed the allowance.
 
 ## Rules that must always hold
 A round is an ordinary one or an update, and each rule covers both.
