@@ -48,7 +48,7 @@ Refusal is Shown {
 pub unique type Table<K: Plain + Ordered + Key, V: Plain> {
   pub readonly limits: Limits,
   pub readonly progress: Progress,
-  // Whether a change has been accepted since the last round started.
+  // Whether a change has been accepted since the last round started, or that round was canceled.
   has_new_changes: Bool,
   slots: Slots<K, V>,
   // This has room for `limits.waiting` twice over, so that many can wait behind a round's own.
@@ -67,6 +67,14 @@ pub unique type Table<K: Plain + Ordered + Key, V: Plain> {
   claim @progress.used.steps <= @progress.announced.steps
   claim @progress.used.ticks + Int(@progress.is_running) <= @progress.announced.ticks
 
+  // Only a cancel can overfill the list, or make progress report one.
+  claim every pub method except [cancel] {
+    ((old self).is_overfull() or not @is_overfull())
+      and (old @progress.is_canceled or not @progress.is_canceled)
+  }
+
+  claim not (@progress.is_running and @progress.is_canceled)
+
   // Readers never see a half-sorted table.
   claim @published_size <= @published.size and is_ordered(@published[..@published_size])
 
@@ -76,16 +84,18 @@ pub unique type Table<K: Plain + Ordered + Key, V: Plain> {
     is_permutation(@published[..@published_size], rows_in(@slots.contents()))
   }
 
-  // Only the changed slots differ from what readers see. Between rounds, the changes are either all
-  // waiting or all made.
+  // Only the changed slots differ from what readers see. After a finished round, the changes are
+  // either all waiting or all made.
   claim is_permutation(@published[..@published_size], rows_in(@slots.settled_contents()))
-  claim @progress.is_running or @changes.waiting_count == 0 or @slots.changed.size == 0
+  claim @progress.is_running
+    or @progress.is_canceled
+    or @changes.waiting_count == 0
+    or @slots.changed.size == 0
 
   // The buffers have the sizes that the limits give.
   claim @slots.contents().size == @limits.slots and @sort.capacity() == @limits.slots
   claim @published.size == @limits.slots
   claim @changes.capacity() == 2 * @limits.waiting and @changes.fits(@limits.slots)
-  claim @changes.waiting_count <= @limits.waiting and @changes.taken_count <= @limits.waiting
 
   // The phases come in order: apply the changes, and then put the rows in order.
   claim @changes.taken_count == 0 or (@progress.is_running and @ordinary.gathered == 0)
@@ -116,16 +126,23 @@ pub spec fn Table.snapshot(self) -> [Row<K, V>?] {
 // What each slot holds once every accepted change is made.
 pub spec fn Table.latest(self) -> [Row<K, V>?] { after_changes(@snapshot(), @changes.waiting()) }
 
-// Between rounds, the different slots that changes have named without having to wait, since the
-// last round started.
+// Whether more changes than the limit are waiting, or are left for the running round to apply.
+pub spec fn Table.is_overfull(self) -> Bool {
+  @changes.waiting_count > @limits.waiting or @changes.taken_count > @limits.waiting
+}
+
+// How many changes may wait. It's the limit, unless the running round's changes overfill the list.
+pub spec fn Table.waiting_room(self) -> Int {
+  min(@limits.waiting, 2 * @limits.waiting - @changes.taken_count)
+}
+
+// Between rounds, the different slots that changes have reached since the last finished order.
 pub spec fn Table.changed_slots(self) -> [Size] {
   if @progress.is_running { [] } else { @slots.changed.items() }
 }
 
 // The changes that the next update's announcement counts.
-pub spec fn Table.change_count(self) -> Size {
-  if @changes.waiting_count > 0 { @changes.waiting_count } else { @changed_slots().size }
-}
+pub spec fn Table.change_count(self) -> Int { @changes.waiting_count + @changed_slots().size }
 
 spec fn Table.most_steps_left(self) -> Int {
   pending = @changes.taken_count
@@ -178,7 +195,7 @@ pub fn Table.waiting_count(self) -> Size { @changes.waiting_count }
 pub fn Table.submit(edit self, change: Change<K, V>) fails Refusal {
   // A change is refused only for these reasons, and then nothing happens.
   spec must_wait = old @progress.is_running or (old self).waiting_count() > 0
-  spec has_no_room = must_wait and (old self).waiting_count() == old @limits.waiting
+  spec has_no_room = must_wait and (old self).waiting_count() >= (old self).waiting_room()
   claim (fails :no_such_slot) == not change.fits(@limits.slots)
   claim (fails :waiting_list_is_full) == (change.fits(@limits.slots) and has_no_room)
   claim never fails :round_is_running
@@ -214,7 +231,10 @@ pub fn Table.submit(edit self, change: Change<K, V>) fails Refusal {
 
   // A change mustn't reach the slots while a round reads them, or overtake one that's waiting.
   if @progress.is_running or @changes.waiting_count > 0 {
-    if @changes.waiting_count == @limits.waiting { fail :waiting_list_is_full }
+    if @changes.waiting_count >= @limits.waiting or @changes.is_full() {
+      fail :waiting_list_is_full
+    }
+
     proof changes.newest_change_is_last(@snapshot(), @changes.waiting(), change)
     @changes.push(change)
   } else {
@@ -224,7 +244,8 @@ pub fn Table.submit(edit self, change: Change<K, V>) fails Refusal {
   @has_new_changes = true
 }
 
-// Whether no round is running, and there are changes that readers haven't seen.
+// Whether no round is running, and there are changes that readers haven't seen, or the last round
+// was canceled.
 pub fn Table.is_round_due(self) -> Bool {
   claim not (result and @progress.is_running)
   claim if not result and not @progress.is_running { is_permutation(@rows(), rows_in(@latest())) }
@@ -232,9 +253,15 @@ pub fn Table.is_round_due(self) -> Bool {
   @has_new_changes and not @progress.is_running
 }
 
-// The most that the next round can need, if no more changes come before it starts.
+// The most that the next round can need, if no more changes come before it starts, and any running
+// round is left to finish.
 pub fn Table.next_round(self) -> Work {
-  claim result.steps <= @limits.worst_case().steps and result.ticks <= @limits.worst_case().ticks
+  claim if @waiting_count() <= @limits.waiting {
+    result.steps <= @limits.worst_case().steps and result.ticks <= @limits.worst_case().ticks
+  }
+
+  spec worst_with_cancels = @limits.work_for(@limits.slots, 2 * @limits.waiting)
+  claim result.steps <= worst_with_cancels.steps and result.ticks <= worst_with_cancels.ticks
 
   // Between rounds, it overstates the work only by supposing that each waiting change adds a row.
   // During one, it's no less than it will be once that round has finished.
@@ -251,7 +278,8 @@ pub fn Table.next_round(self) -> Work {
   @limits.work_for(rows, changes: @changes.waiting_count)
 }
 
-// What `start_update` would announce, if no more changes come before it's called.
+// What `start_update` would announce, if no more changes come before it's called, and any running
+// round is left to finish.
 pub fn Table.next_update(self) -> Work {
   claim result.steps <= @next_round().steps and result.ticks <= @next_round().ticks
 
@@ -275,7 +303,7 @@ pub fn Table.next_update(self) -> Work {
     rows = min(@slots.filled + @changes.taken_count, @limits.slots)
     @limits.update_work_for(rows, changes: @changes.waiting_count)
   } else {
-    count = if @changes.waiting_count > 0 { @changes.waiting_count } else { @slots.changed.size }
+    count = @changes.waiting_count + @slots.changed.size
     @limits.update_work_for(@published_size, changes: count)
   }
 
@@ -358,6 +386,43 @@ pub fn Table.start_update(edit self) -> Work fails Refusal {
   proof @update.can_begin(@slots, @sort, @published[..@published_size])
   @progress = Progress { is_running: true, announced, is_update: announced.steps < ordinary.steps }
   announced
+}
+
+// Ends the running round at once, and returns whether there was one. No change is lost: those that
+// the round hadn't applied wait again, ahead of any others.
+pub fn Table.cancel(edit self) -> Bool {
+  claim result == old @progress.is_running
+  claim if not result { identical(self, old self) }
+  claim if result {
+    @progress == Progress { ..old @progress, is_running: false, is_canceled: true }
+      and @progress.percent() == (old @progress).percent()
+      and @progress.percent() < 100
+      and @is_round_due()
+  }
+
+  // Readers see what they saw, and every accepted change is still to take effect.
+  claim identical(@rows(), (old self).rows()) and identical(@latest(), (old self).latest())
+  claim @waiting_count() == (old self).waiting_count() + old @changes.taken_count
+
+  // It takes no steps.
+  claim row.Row.is_before.calls.size + row.Row.move_to.calls.size + Slots.apply.calls.size == 0
+  claim never uses Slots.look_at
+  claim never uses Slots.look_at_changed
+  claim never uses SlotSet.retire
+  claim never uses ChangeList.push
+  claim terminates
+  claim never panics
+  claim never allocates
+  claim never frees
+
+  if not @progress.is_running { return false }
+  @changes.give_back()
+  @sort.clear()
+  @update = Update.new()
+  @progress.is_running = false
+  @progress.is_canceled = true
+  @has_new_changes = true
+  true
 }
 
 // Takes the round's next `limits.allowance` steps, or its last ones.

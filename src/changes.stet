@@ -101,6 +101,13 @@ pub fn ChangeList.take_waiting(edit self) {
   (@taken_count, @waiting_count) = (@waiting_count, 0)
 }
 
+// Makes the changes that a canceled round hasn't applied wait again, ahead of the others.
+pub fn ChangeList.give_back(edit self) {
+  claim identical(@waiting(), (old self).taken() + (old self).waiting()) and @taken_count == 0
+
+  (@taken_count, @waiting_count) = (0, @taken_count + @waiting_count)
+}
+
 // Applies as many of the round's changes as are allowed, at one step each, and returns how many
 // that was.
 pub fn ChangeList.apply_to(edit self, edit slots: Slots<K, V>, allowance: Size) -> Size {

@@ -213,6 +213,14 @@ pub fn MergeSort.unload(edit self, edit buffer: List<Row<K, V>>) -> Size {
   replace(edit @size, 0)
 }
 
+// Abandons the sort, however far it has got, without touching a row.
+pub fn MergeSort.clear(edit self) {
+  claim @size == 0 and @capacity() == (old self).capacity()
+
+  @merge = Merge.new(0, @width, 0, @merge.are_slots_rising)
+  @size = 0
+}
+
 // Goes on splicing the sorted rows into an older order. The result is written to the spare buffer.
 pub fn MergeSort.splice(
   edit self,

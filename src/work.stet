@@ -7,7 +7,7 @@ pub type Positive = Size where it >= 1
 pub data Limits {
   // The most rows that the table can hold. Slots are numbered from 0.
   slots: Positive,
-  // The most changes that can wait for the next round.
+  // The most changes that can wait for the next round. A cancel may leave up to twice as many.
   waiting: Size,
   // The most steps that one tick may take.
   allowance: Positive,
@@ -15,7 +15,8 @@ pub data Limits {
 
 pub data Work { steps: Int = 0, ticks: Int = 0 } where steps >= 0 and ticks >= 0
 
-// The most that any round of any table with these limits can need.
+// The most that any round of any table with these limits can need. If a cancel leaves more than
+// `waiting` changes in the list, the next round may need a step more for each extra one.
 pub fn Limits.worst_case(self) -> Work {
   claim result.steps == @waiting + @slots + sort.steps_in_passes(1, @slots)
   claim (result.ticks - 1) * @allowance < result.steps <= result.ticks * @allowance
@@ -49,17 +50,19 @@ pub data Progress {
   announced: Work = Work {},
   // This is false for an ordinary round, even one that was started by asking for an update.
   is_update: Bool = false,
+  is_canceled: Bool = false,
 }
 
-// How much of the announced total has been used, rounded down. It's 100 when no round is running.
+// How much of the announced total has been used, rounded down. It's 100 when no round is running,
+// unless the last one was canceled.
 pub fn Progress.percent(self) -> Int {
   claim 0 <= result <= 100
-  claim if @is_running and @used.steps < @announced.steps {
+  claim if (@is_running or @is_canceled) and @used.steps < @announced.steps {
     result * @announced.steps <= 100 * @used.steps < (result + 1) * @announced.steps
   } else {
     result == 100
   }
 
-  if @used.steps >= @announced.steps or not @is_running { return 100 }
+  if @used.steps >= @announced.steps or not (@is_running or @is_canceled) { return 100 }
   Int(i128(@used.steps) * 100 / @announced.steps)
 }

@@ -1,0 +1,126 @@
+import ticksort { Limits, Progress, Work }
+import ./helpers { TestTable, finish_round, keys, new_table, put, run_round, slots }
+
+const limits = Limits { slots: 100, waiting: 8, allowance: 10 }
+const ten_to_29: List<Size> = List.filled_by(20, at => Size(10 + at))
+
+fn tick_times(edit table: TestTable, count: Int) {
+  for _ in 0..count { expect table.tick() == :working }
+}
+
+// Each of these four goes on with the table that the one before it left.
+fn a_new_table_has_nothing_to_cancel(edit table: TestTable) {
+  expect not table.cancel()
+  expect not table.is_round_due() and not table.progress.is_canceled
+}
+
+fn progress_keeps_its_figures(edit table: TestTable) {
+  for slot, key in [30, 10, 20] { table.submit(put(slot, key)) }
+  announced = Work { steps: 106, ticks: 11 }
+  expect table.start() == announced
+  tick_times(edit table, 4)
+  expect table.cancel()
+  canceled = Progress { is_canceled: true, used: Work { steps: 40, ticks: 4 }, announced }
+  expect table.progress == canceled and table.progress.percent() == 37
+  expect table.rows().is_empty() and table.tick() == :idle and table.is_round_due()
+  expect not table.cancel() and table.progress == canceled
+
+  expect table.start() == announced and table.progress == Progress { is_running: true, announced }
+  _ = finish_round(edit table)
+  expect slots(table) == [1, 2, 0]
+  expect not table.cancel() and table.progress.percent() == 100 and not table.progress.is_canceled
+}
+
+fn a_new_plan_does_not_wait(edit table: TestTable) {
+  _ = table.start()
+  tick_times(edit table, 10)
+  expect table.cancel() and table.progress.percent() == 94 and table.is_round_due()
+  for slot in ten_to_29 { table.submit(put(slot, 100)) }
+  expect table.waiting_count() == 0 and slots(table) == [1, 2, 0]
+  expect table.start() == Work { steps: 215, ticks: 22 }
+  _ = finish_round(edit table)
+  expect slots(table) == [1, 2, 0] + ten_to_29
+}
+
+fn waiting_changes_go_on_waiting(edit table: TestTable) {
+  expect table.start_update() == Work { steps: 24, ticks: 3 }
+  tick_times(edit table, 1)
+  table.submit(put(7, 5))
+  expect table.cancel()
+  expect table.progress.is_canceled and table.progress.is_update and table.progress.percent() == 41
+  expect table.waiting_count() == 1
+  table.submit(:remove(1))
+  expect table.waiting_count() == 2
+  expect table.start_update() == Work { steps: 34, ticks: 4 }
+  _ = finish_round(edit table)
+  expect slots(table) == [7, 2, 0] + ten_to_29
+}
+
+test "one table goes through cancels of both kinds of round" {
+  var table = new_table(limits)
+  a_new_table_has_nothing_to_cancel(edit table)
+  progress_keeps_its_figures(edit table)
+  a_new_plan_does_not_wait(edit table)
+  waiting_changes_go_on_waiting(edit table)
+}
+
+test "a round can be canceled after any number of steps" {
+  var table = new_table(Limits { ..limits, slots: 8, allowance: 1 })
+  for slot in 0..8 { table.submit(put(slot, 8 - slot)) }
+  for ticks in 0..32 {
+    expect table.start() == Work { steps: 32, ticks: 32 }
+    tick_times(edit table, ticks)
+    expect table.cancel() and table.rows().is_empty()
+  }
+
+  _ = table.start()
+  expect finish_round(edit table) == 32 and slots(table) == [7, 6, 5, 4, 3, 2, 1, 0]
+}
+
+fn start_either_kind(edit table: TestTable, is_update: Bool) {
+  _ = if is_update { table.start_update() } else { table.start() }
+  expect table.progress.is_update == is_update
+}
+
+test "wherever a round is canceled, a round of either kind then shows all of its changes" {
+  var table = new_table(Limits { ..limits, slots: 50, allowance: 1 })
+  for slot, key in [30, 10, 20] { table.submit(put(slot, key)) }
+  _ = table.start()
+  for change in [put(0, 1), :remove(1), put(49, 25), put(0, 5)] { table.submit(change) }
+  _ = finish_round(edit table)
+
+  (is_update, steps) = each((false, 60), (true, 18))
+  start_either_kind(edit table, is_update)
+  tick_times(edit table, each(0..steps))
+  expect table.cancel() and keys(table) == [10, 20, 30]
+  table.submit(put(49, 15))
+  start_either_kind(edit table, is_update: each(false, true))
+  _ = finish_round(edit table)
+  expect slots(table) == [0, 49, 2] and keys(table) == [5, 15, 20]
+}
+
+test "a cancel can leave twice the limit waiting, and then changes are refused and not lost" {
+  small = Limits { slots: 4, waiting: 2, allowance: 1 }
+  var table = new_table(small)
+  for first in [0, 2] {
+    _ = table.start()
+    for slot in first..first + 2 { table.submit(put(slot, slot)) }
+    expect table.cancel()
+    expect table.submit(put(0, 9)) fails :waiting_list_is_full
+  }
+
+  expect table.waiting_count() == 4
+  expect table.start() == small.work_for(rows: 4, changes: 4) and table.waiting_count() == 0
+
+  // The list gets its room back as the round applies the extra changes.
+  for slot in 0..2 {
+    expect table.submit(put(slot, 9)) fails :waiting_list_is_full
+    tick_times(edit table, 1)
+    table.submit(put(slot, 9))
+  }
+
+  _ = finish_round(edit table)
+  expect keys(table) == [0, 1, 2, 3]
+  run_round(edit table)
+  expect keys(table) == [2, 3, 9, 9]
+}
