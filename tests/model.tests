@@ -8,21 +8,32 @@ type Model {
   limits: Limits,
   // Every change that was accepted is here at once.
   latest: Map<Size, Row<Int, Int>> = Map(),
-  waiting_count: Int = 0,
+  waiting: List<Waiting> = [],
   visible: List<Row<Int, Int>> = [],
   round: Round? = none,
   has_new_changes: Bool = false,
+  // The last round, if it was canceled.
+  canceled: Round? = none,
   // How many rows there were before the waiting changes.
   settled_size: Int = 0,
-  // The slots of the changes that were accepted since the last round started.
+  // The slots of the accepted changes that no running or finished round has taken.
   named_slots: Set<Size> = Set(),
+  // The same, for just the changes that aren't waiting.
+  reached_slots: Set<Size> = Set(),
 }
+
+// A change that had to wait, and how many rows there were before it.
+type Waiting { slot: Size, size_before: Int }
 
 type Round {
   answer: List<Row<Int, Int>>,
   announced: Work,
   needed: Work,
   is_update: Bool,
+  // What it took from the model, and gives back if it's canceled.
+  taken: List<Waiting>,
+  named_slots: Set<Size>,
+  reached_slots: Set<Size>,
   ticks: Int = 0,
 }
 
@@ -38,17 +49,21 @@ fn Model.work_of(self, steps: Int) -> Work {
 
 // The README's formula.
 fn Model.work_for(self, rows: Int) -> Work {
-  @work_of(@waiting_count + @limits.slots + rows * ceil_log2(rows))
+  @work_of(@waiting.size + @limits.slots + rows * ceil_log2(rows))
 }
 
-fn Model.next_round(self) -> Work {
-  @work_for(min(@settled_size + @waiting_count, @limits.slots))
+fn Model.next_round(self) -> Work { @work_for(min(@settled_size + @waiting.size, @limits.slots)) }
+
+// Only a cancel leaves more changes waiting than the limit.
+fn Model.worst_case(self) -> Work {
+  extra = @waiting.size - @limits.waiting
+  if extra > 0 { @work_of(@limits.worst_case().steps + extra) } else { @limits.worst_case() }
 }
 
 // What asking for an update announces, once any round that's running has finished.
 fn Model.next_update(self) -> Work {
   rows = if @round is some(round) { round.answer.size } else { @visible.size }
-  changes = if @waiting_count > 0 { @waiting_count } else { @named_slots.size }
+  changes = @waiting.size + @reached_slots.size
   @work_of(min(1 + rows + changes * (4 + ceil_log2(changes)), @next_round().steps))
 }
 
@@ -56,16 +71,21 @@ fn Model.next_update(self) -> Work {
 fn Model.update_needs(self) -> Work {
   fresh = @named_slots.count(slot => @latest.has(slot))
   @work_of(
-    1 + @visible.size + @waiting_count + 2 * @named_slots.size + fresh * (1 + ceil_log2(fresh))
+    1 + @visible.size + @waiting.size + 2 * @named_slots.size + fresh * (1 + ceil_log2(fresh))
   )
 }
 
 fn Model.refusal(self, slot: Size) -> Refusal? {
   if slot >= @limits.slots { return :no_such_slot }
-  if @must_wait() and @waiting_count == @limits.waiting { :waiting_list_is_full } else { none }
+  unapplied = if @round is some(round) { round.taken.size - round.applied(@limits) } else { 0 }
+  is_full = @waiting.size >= @limits.waiting or @waiting.size + unapplied >= 2 * @limits.waiting
+  if @must_wait() and is_full { :waiting_list_is_full } else { none }
 }
 
-fn Model.must_wait(self) -> Bool { @round is not none or @waiting_count > 0 }
+// A round's first steps apply its changes.
+fn Round.applied(self, limits: Limits) -> Int { min(@taken.size, @ticks * limits.allowance) }
+
+fn Model.must_wait(self) -> Bool { @round is not none or @waiting.size > 0 }
 
 fn Model.submit(edit self, edit table: TestTable, slot: Size, row: Row<Int, Int>?) {
   change: Change<Int, Int> = if row is some(added) { :put(added) } else { :remove(slot) }
@@ -75,8 +95,14 @@ fn Model.submit(edit self, edit table: TestTable, slot: Size, row: Row<Int, Int>
   }
 
   table.submit(change)
+  if @must_wait() {
+    @waiting.push(Waiting { slot, size_before: @latest.size })
+  } else {
+    @reached_slots.add(slot)
+  }
+
   if row is some(added) { @latest[slot] = added } else { _ = @latest.swap_remove(slot) }
-  if @must_wait() { @waiting_count += 1 } else { @settled_size = @latest.size }
+  if not @must_wait() { @settled_size = @latest.size }
   @named_slots.add(slot)
   @has_new_changes = true
 }
@@ -89,7 +115,7 @@ fn Model.start(edit self, edit table: TestTable) {
 
   forecast = table.next_round()
   announced = table.start()
-  expect announced == forecast and announced.ticks <= @limits.worst_case().ticks
+  expect announced == forecast and announced.ticks <= @worst_case().ticks
   expect announced == @next_round()
   @begin_round(announced, is_update: false)
 }
@@ -108,11 +134,34 @@ fn Model.start_update(edit self, edit table: TestTable) {
 fn Model.begin_round(edit self, announced: Work, is_update: Bool) {
   answer = @latest.values().sorted_by(row => (row.key, row.slot))
   needed = if is_update { @update_needs() } else { @work_for(answer.size) }
-  @round = Round { answer, announced, needed, is_update }
-  @waiting_count = 0
+  @round = Round {
+    answer,
+    announced,
+    needed,
+    is_update,
+    taken: @waiting,
+    named_slots: @named_slots,
+    reached_slots: @reached_slots,
+  }
+
+  @canceled = none
+  @waiting = []
   @settled_size = answer.size
   @named_slots = Set()
+  @reached_slots = Set()
   @has_new_changes = false
+}
+
+fn Model.cancel(edit self, edit table: TestTable) {
+  expect table.cancel() == (@round is not none)
+  round = @round.take() else return
+  applied = round.applied(@limits)
+  @waiting = round.taken[applied..] + @waiting
+  if @waiting.first() is some(oldest) { @settled_size = oldest.size_before }
+  @named_slots.add_all(round.named_slots)
+  @reached_slots = round.reached_slots
+  for change in round.taken[..applied] { @reached_slots.add(change.slot) }
+  @canceled = round
 }
 
 fn Model.tick(edit self, edit table: TestTable) {
@@ -139,7 +188,7 @@ fn Model.tick(edit self, edit table: TestTable) {
 
 // Slots and keys are few, so that they're often used twice.
 type Small = Int where 0 <= it <= 6
-type Call = put(Small, Small) | remove(Small) | start | start_update | tick
+type Call = put(Small, Small) | remove(Small) | start | start_update | tick | cancel
 
 // With only a few slots, an ordinary round is nearly always the shorter kind.
 fn limits_for(size: Small, waiting: Small, pace: Small, is_roomy: Bool) -> Limits {
@@ -153,18 +202,27 @@ fn Model.call(edit self, edit table: TestTable, call: Call, value: Int) {
     :start => @start(edit table)
     :start_update => @start_update(edit table)
     :tick => @tick(edit table)
+    :cancel => @cancel(edit table)
   }
 
   @expect_same(table)
 }
 
 fn Model.expect_same(self, table: TestTable) {
-  expect table.rows() == @visible and table.waiting_count() == @waiting_count
+  expect table.rows() == @visible and table.waiting_count() == @waiting.size
   expect table.progress.is_running == (@round is not none)
-  expect table.is_round_due() == (@has_new_changes and @round is none)
+  expect table.is_round_due() == (@canceled is not none or (@has_new_changes and @round is none))
+  expect table.progress.is_canceled == (@canceled is not none)
+  if @canceled is some(round) {
+    steps = round.ticks * @limits.allowance
+    expect table.progress.used == Work { steps, ticks: round.ticks }
+    expect table.progress.is_update == round.is_update
+      and table.progress.announced == round.announced
+    expect table.progress.percent() == 100 * steps / round.announced.steps
+  }
 
   // During a round, the forecast may allow for rows that the round turns out not to add.
-  expect @next_round().steps <= table.next_round().steps <= @limits.worst_case().steps
+  expect @next_round().steps <= table.next_round().steps <= @worst_case().steps
   expect @next_update().steps <= table.next_update().steps <= table.next_round().steps
   expect @next_update().ticks <= table.next_update().ticks <= table.next_round().ticks
   if @round is none { expect table.next_update() == @next_update() }
@@ -278,4 +336,32 @@ test "a long run of both kinds of round agrees with the model" {
 
   expect updates > 0
   model.settle(edit table)
+}
+
+test "a long run of rounds that are canceled anywhere agrees with the model" {
+  limits = Limits { slots: each(3, 40, 130), waiting: each(0, 2, 9), allowance: each(1, 7) }
+  var table = new_table(limits), model = Model { limits }, rng = random.new(7)
+  for value in 0..80 {
+    model.submit_some(edit table, edit rng, value)
+    model.call(edit table, if rng.below(4) == 0 { :start } else { :start_update }, value)
+    model.submit_some(edit table, edit rng, -value)
+
+    // A round applies its changes in its first ticks, and an update retires its marks in its last.
+    all = table.progress.announced.ticks
+    ticks = [rng.below(3), rng.below(all), max(all - rng.below(6), 0), all][rng.below(4)]
+    for _ in 0..ticks { model.call(edit table, :tick, value) }
+    model.call(edit table, :cancel, value)
+  }
+
+  model.settle(edit table)
+}
+
+// Half of the time it submits nothing, so that the list is often empty.
+fn Model.submit_some(edit self, edit table: TestTable, edit rng: random.Rng, value: Int) {
+  for _ in 0..rng.below(2) * rng.below(12) {
+    slot = rng.below(@limits.slots)
+    row = Row { slot, key: rng.below(5), value }
+    @submit(edit table, slot, if rng.below(4) == 0 { none } else { row })
+    @expect_same(table)
+  }
 }
