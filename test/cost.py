@@ -42,9 +42,9 @@ def measure(plan, row, stages, calls):
 
 
 def check(slots, waiting, allowance, stages, calls, row="small_row", keys="mixed", spacing=1,
-          is_update=False):
+          is_update=False, follows_cancel=False):
     limits = f"Limits {{ slots: {slots}, waiting: {waiting}, allowance: {allowance} }}"
-    kind = f"is_update: {json.dumps(is_update)}"
+    kind = f"is_update: {json.dumps(is_update)}, follows_cancel: {json.dumps(follows_cancel)}"
     plan = f"Plan {{ limits: {limits}, keys: :{keys}, spacing: {spacing}, {kind} }}"
     costs = measure(plan, row, stages, calls)
     for stage, by_call in costs.items():
@@ -107,3 +107,8 @@ check(8193, 2049, 5, "turning_points", EVERY_CALL, is_update=True)
 for allowance in (1, 2, 5):
     for row in ("wide_value", "wide_key"):
         check(11, 4, allowance, "every_stage", EVERY_CALL, row, is_update=True)
+
+# Those cancel at every stage. These make every call just after a cancel, and in the next round.
+for is_update in (False, True):
+    check(2049, 513, 5, "cancel_points", EVERY_CALL, is_update=is_update)
+    check(2049, 513, 5, "turning_points", EVERY_CALL, is_update=is_update, follows_cancel=True)

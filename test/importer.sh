@@ -78,7 +78,11 @@ fn frame<K: Plain + Ordered + Key, V: Plain>(
   _ = (table.rows().size, table.waiting_count(), table.next_round(), table.progress.percent())
   _ = (table.limits.worst_case(), table.limits.work_for(rows: 1, changes: 1), change.slot())
   _ = (table.next_update(), table.limits.update_work_for(rows: 1, changes: 1))
-  table.submit(change) catch refusal { return refusal.name }
+  table.submit(change) catch refusal {
+    _ = table.cancel()
+    return refusal.name
+  }
+
   if table.is_round_due() {
     _ = (if table.rows().is_empty() { table.start() } else { table.start_update() }) catch _ {}
   }

@@ -14,7 +14,7 @@ check() { "$@" || { echo "failed: $*"; status=1; }; }
 
 stet build tests/memory/large.stet -o tmp/memory_large || exit 1
 for name in zero_blank other_blank full_waiting_list filled_late byte_keys moved updated \
-  size_when_made; do
+  canceled size_when_made; do
   check tmp/memory_large $name
 done
 

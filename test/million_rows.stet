@@ -1,5 +1,6 @@
 // Sorts a full table of a million rows twice, while changes fill the waiting list. Then works
-// that list in with an update, and then as many changes as an update can take.
+// that list in with an update, and then as many changes as an update can take. Last, it cancels
+// rounds of both kinds, with the list as full as it can get.
 
 import random
 import ticksort { Limits, Row, Table }
@@ -43,4 +44,25 @@ fn main() {
     if table.progress.used.ticks > announced.ticks { panic("the update took too long") }
     if table.rows() != rows.sorted_by(row => row.key) { panic("the updated order is wrong") }
   }
+
+  // The first cancel gives back no changes, and the second a whole list.
+  for first in [0, limits.waiting] {
+    _ = table.start()
+    for slot in first..first + limits.waiting {
+      rows[slot].key = rng.below(5000)
+      table.submit(:put(rows[slot]))
+    }
+
+    if not table.cancel() { panic("the round should have been canceled") }
+  }
+
+  if table.next_round() != limits.work_for(limits.slots, 2 * limits.waiting) {
+    panic("this is the worst case after a cancel")
+  }
+
+  for _ in 1..table.start_update().ticks { _ = table.tick() }
+  if not table.cancel() { panic("the update should have had a tick left") }
+  for _ in 0..table.start_update().ticks { _ = table.tick() }
+  if not table.progress.is_update { panic("an update should be able to follow a cancel") }
+  if table.rows() != rows.sorted_by(row => row.key) { panic("a cancel lost a change") }
 }

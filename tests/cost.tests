@@ -5,12 +5,20 @@ import ticksort { Change, Limits, Row, Table }
 
 type Keys = mixed | rising | falling | equal
 
-// One slot in every `spacing` has a row. `is_update` is the kind of the second round.
-data Plan { limits: Limits, keys: Keys = :mixed, spacing: Int = 1, is_update: Bool = false }
+// One slot in every `spacing` has a row. `is_update` is the kind of the second round. If
+// that `follows_cancel`, a canceled round has applied its changes and retired their marks.
+data Plan {
+  limits: Limits,
+  keys: Keys = :mixed,
+  spacing: Int = 1,
+  is_update: Bool = false,
+  follows_cancel: Bool = false,
+}
 
 // These come in order. The first round publishes the rows while the waiting list fills up.
 // `ticked(n)` is after n ticks of the second round, with room for one more change to wait.
-type Stage = made | filled | between_rounds | ticked(Int)
+// `canceled(n)` is after canceling it there.
+type Stage = made | filled | between_rounds | ticked(Int) | canceled(Int)
 
 // The first four aren't calls of the package. The others are measured against them.
 type Call =
@@ -21,6 +29,7 @@ type Call =
   | tick
   | start
   | start_update
+  | cancel
   | put
   | remove
   | put_in_no_slot
@@ -79,6 +88,11 @@ pub fn turning_points(plan: Plan) -> List<Stage> {
   with_ticks(ticks)
 }
 
+// The second round is canceled at each of its turning points.
+pub fn cancel_points(plan: Plan) -> List<Stage> {
+  turning_points(plan).map(stage => if stage is :ticked(ticks) { :canceled(ticks) } else { stage })
+}
+
 fn with_ticks(ticks: [Int]) -> List<Stage> {
   [Stage.made, :filled, :between_rounds] + ticks.map(count => Stage.ticked(count))
 }
@@ -104,6 +118,7 @@ pub fn call_at<K: Plain + Ordered + Key, V: Plain>(
     :tick => _ = table.tick()
     :start => _ = table.start() catch _ {}
     :start_update => _ = table.start_update() catch _ {}
+    :cancel => _ = table.cancel()
     :put => table.submit(put) catch _ {}
     :remove => table.submit(:remove(limits.slots / 2)) catch _ {}
     :put_in_no_slot => table.submit(stray) catch _ {}
@@ -121,6 +136,7 @@ pub fn call_at<K: Plain + Ordered + Key, V: Plain>(
 
   steps = table.progress.used.steps - steps_before
   match call {
+    :tick if plan.follows_cancel => (steps, 0)
     :tick => (steps, (limits.waiting - steps_before).clamp(0, steps))
     :put | :remove => (1, 1)
     else => (0, 0)
@@ -141,7 +157,15 @@ fn table_at<K: Plain + Ordered + Key, V: Plain>(
   _ = table.start()
   fill(edit table, plan, row_for, plan.limits.waiting)
   while table.tick() == :working {}
-  :ticked(ticks) = stage else return table
+  ticks = match stage {
+    :ticked(count) | :canceled(count) => count
+    else => return table
+  }
+
+  if plan.follows_cancel {
+    for _ in 1..table.start().ticks { _ = table.tick() }
+    if not table.cancel() { panic("the round should have had a tick left") }
+  }
 
   _ = if plan.is_update { table.start_update() } else { table.start() }
   if table.progress.is_update != plan.is_update {
@@ -150,6 +174,7 @@ fn table_at<K: Plain + Ordered + Key, V: Plain>(
 
   fill(edit table, plan, row_for, plan.limits.waiting - 1)
   for _ in 0..ticks { _ = table.tick() }
+  if stage is :canceled(_) { _ = table.cancel() }
   table
 }
 

@@ -114,6 +114,21 @@ fn updated() {
   check_order(table.rows(), updated_row)
 }
 
+fn canceled() {
+  var table = Table.new(Limits { ..no_waiting, waiting: 8 }, zeros)
+  kb_when_made = resident_kb()
+  fill(edit table, mixed_row)
+  if table.start() != full_round { panic("the round announced other figures") }
+  for _ in 0..10_000 { _ = table.tick() }
+  if not table.cancel() { panic("the round should have been canceled") }
+  if table.progress.percent() != 47 { panic("the percentage should stay where it was") }
+
+  _ = table.start()
+  finish(edit table, full_round)
+  check_no_growth(kb_when_made)
+  check_order(table.rows(), mixed_row)
+}
+
 // A slot has four rows of 24 bytes, and may have 16 bytes more.
 fn size_when_made() {
   kb_before = resident_kb()
@@ -148,6 +163,7 @@ fn main() {
     "byte_keys" => full_table(byte_row(0), byte_row)
     "moved" => moved()
     "updated" => updated()
+    "canceled" => canceled()
     "size_when_made" => size_when_made()
     else => panic("there's no such case")
   }
