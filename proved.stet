@@ -54,6 +54,20 @@ pub fn an_update_ends_like_an_ordinary_round(
   proof if were_alike { there_is_one_order(updated.rows(), sorted.rows()) }
 }
 
+// Cancels a round at any point, and runs one of either kind. Readers then see every change that had
+// been accepted, whether the canceled round had applied it, had only taken it, or had left it
+// waiting.
+pub fn a_cancel_loses_no_change(
+  edit table: Table<Priority, u32>,
+  arrivals: [Change<Priority, u32>],
+  asks_for_update: Bool,
+) {
+  claim is_ordered(table.rows()) and is_permutation(table.rows(), rows_in((old table).latest()))
+
+  _ = table.cancel()
+  announced_ticks_are_enough(edit table, arrivals, asks_for_update)
+}
+
 proof fn there_is_one_order(a: [Row<Priority, u32>], b: [Row<Priority, u32>]) {
   require is_ordered(a), is_ordered(b), is_permutation(a, b)
   claim identical(a, b)

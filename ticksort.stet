@@ -175,7 +175,8 @@ pub fn Table.new(limits: Limits, blank: Row<K, V>) -> Table<K, V> {
     progress: Progress {},
     has_new_changes: false,
     slots: Slots.new(limits.slots, blank),
-    changes: ChangeList.new(2 * limits.waiting),
+    // A list that reached the cap would run out of memory anyway.
+    changes: ChangeList.new(limits.waiting.plus_capped(limits.waiting)),
     ordinary: Ordinary.new(),
     update: Update.new(),
     sort: MergeSort.new(limits.slots, blank),
@@ -416,6 +417,7 @@ pub fn Table.cancel(edit self) -> Bool {
   claim never frees
 
   if not @progress.is_running { return false }
+  proof changes.applying_in_parts(@slots.contents(), @changes.taken(), @changes.waiting())
   @changes.give_back()
   @sort.clear()
   @update = Update.new()

@@ -58,6 +58,22 @@ pub proof fn newest_change_is_last<K: Plain + Ordered + Key, V: Plain>(
   }
 }
 
+pub proof fn applying_in_parts<K: Plain + Ordered + Key, V: Plain>(
+  slots: [Row<K, V>?],
+  older: [Change<K, V>],
+  newer: [Change<K, V>],
+) {
+  decreases older.size
+  claim identical(
+    after_changes(slots, older + newer),
+    after_changes(after_changes(slots, older), newer),
+  )
+
+  if older.size > 0 {
+    applying_in_parts(older[0].made_to(slots), older[1..], newer)
+  }
+}
+
 pub proof fn each_change_adds_at_most_a_row<K: Plain + Ordered + Key, V: Plain>(
   slots: [Row<K, V>?],
   changes: [Change<K, V>],
@@ -97,6 +113,7 @@ pub fn ChangeList.push(edit self, change: Change<K, V>) {
 // Gives every waiting change to a round that's starting.
 pub fn ChangeList.take_waiting(edit self) {
   require @taken_count == 0
+  claim identical(@taken(), (old self).waiting()) and @waiting_count == 0
 
   (@taken_count, @waiting_count) = (@waiting_count, 0)
 }

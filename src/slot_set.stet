@@ -21,6 +21,12 @@ pub type SlotSet {
   claim @marks.size == @members.size and @marks.size <= @retired.capacity()
   claim @members[..@size].all_distinct(slot => slot)
   claim every at in 0..@size { @members[at] < @marks.size }
+  claim every at in 0..@retired_count { @retired.holds(@members[at]) }
+  claim every at in @retired_count..@size { @marks[@members[at]] }
+  claim every slot in 0..@marks.size { not @retired.holds(slot) or @members[..@size].has(slot) }
+  claim every slot in 0..@marks.size {
+    not @marks[slot] or @members[@retired_count..@size].has(slot)
+  }
 
 pub spec fn SlotSet.capacity(self) -> Int { @marks.size }
 
@@ -71,6 +77,8 @@ pub fn SlotSet.add(edit self, slot: Size) {
   claim @capacity() == (old self).capacity()
 
   if @is_retired(slot) { return }
+
+  proof pigeonhole_in_range(@members[..@size], member => member, 0, @marks.size)
 
   // This doesn't branch on the mark, which is hard to predict.
   if @size < @members.size { @members[@size] = slot }
