@@ -61,6 +61,7 @@ pub fn SparseSet.add(edit self, slot: Size) {
 
   number = slot / group_size
   if not @has_group(number) {
+    // No two groups have the same number, so there's room for this one.
     spec with_new = @groups[..@used] + [Group { number, bits: 0 }]
     proof pigeonhole_in_range(with_new, group => group.number, 0, @groups.size)
     @groups[@used] = Group { number, bits: 0 }
@@ -68,8 +69,6 @@ pub fn SparseSet.add(edit self, slot: Size) {
     @used += 1
   }
 
-  proof zero_has_no_bits()
-  proof set_bit_if(@groups[@positions[number]].bits, slot % group_size, true)
   @groups[@positions[number]].bits |= bit_of(slot)
 }
 
