@@ -26,10 +26,6 @@ A round is an ordinary one or an update, and each rule covers both.
 - A put replaces the row in its slot. Removing from an empty slot is accepted and does nothing.
 - Every waiting change takes a place in the list, even if a later one is for the same slot.
 - A round starts only when the caller says so. One may be started with no new changes.
-- A cancel ends a running round of either kind at once, and says whether it did. With no round running, it changes nothing.
-- After a cancel, the table is between rounds, a round is due, and either kind can start.
-- The changes that a canceled round hadn't applied wait again, ahead of those that were waiting.
-- An update after a cancel counts each waiting change, and each slot that has changed since the last finished order.
 - Only `Table.new` does work that grows with the table. A tick's grows with its steps, and every other call's is fixed.
 - Every tick of a round but the last takes its whole allowance.
 - The steps that a round takes never depend on the keys.

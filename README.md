@@ -1,5 +1,5 @@
 # ticksort
-A table that is sorted a little on each tick, for programs that can't give up the processor for an unpredictable time. It's a merge sort with no recursion, which does a fixed amount of work per call and states its worst-case total before it starts. Readers keep seeing the previous finished order, and changes that arrive meanwhile wait in a bounded list. When few rows have changed, an [update](#updates) works them into that order without sorting it all again.
+A table that is sorted a little on each tick, for programs that can't give up the processor for an unpredictable time. It's a merge sort with no recursion, which does a fixed amount of work per call and states its worst-case total before it starts. Readers keep seeing the previous finished order, and changes that arrive meanwhile wait in a bounded list. When few rows have changed, an [update](#updates) works them into that order without sorting it all again. A round that's no longer wanted can be [canceled](#canceling-a-round).
 
 Add it to your project with `stet add PATH_TO_THIS_FOLDER flight/ticksort`, and then:
 
@@ -40,18 +40,19 @@ A table has numbered *slots*, each empty or holding one row with a key and a val
 
 | Call | What it does |
 |-|-|
-| `Table.new(limits, blank)` | Makes an empty table. It holds `4 * slots` rows, `2 * waiting` changes and 9 more bytes for each slot, and writes to all of them, so call it at start-up. |
+| `Table.new(limits, blank)` | Makes an empty table. It holds `4 * slots` rows, `2 * waiting` changes and about 9.4 more bytes for each slot, and writes to all of them, so call it at start-up. |
 | `table.submit(change)` | Accepts `:put(row)` or `:remove(slot)`, or fails with `:waiting_list_is_full` or `:no_such_slot`. |
-| `table.is_round_due()` | Says whether there are new changes, and no round is running. |
+| `table.is_round_due()` | Says whether no round is running, and there are new changes or the last round was canceled. |
 | `table.next_round()` | Returns the most steps and ticks that an ordinary round could need if it were the next to start. |
 | `table.start()` | Starts that round and returns the same figures, or fails with `:round_is_running`. |
 | `table.next_update()` | Returns what `start_update` would announce. During a round it may be too high, but is never above `next_round()`. |
 | `table.start_update()` | Is like `start`, but starts an update if that announces fewer steps than an ordinary round. |
 | `table.tick()` | Takes up to `allowance` steps, and returns `:working`, `:finished` or `:idle`. |
+| `table.cancel()` | Ends the running round at once, and returns whether there was one. |
 | `table.rows()` | Lends the last finished order, without copying it. |
-| `table.progress` | Has `is_running`, `is_update`, the steps and ticks `used` and `announced`, and `percent()`. |
+| `table.progress` | Has `is_running`, `is_update`, `is_canceled`, the steps and ticks `used` and `announced`, and `percent()`. |
 | `table.waiting_count()` | Says how many changes are waiting. |
-| `limits.worst_case()` | Returns the most that any round of either kind can need with these limits. |
+| `limits.worst_case()` | Returns the most that any round of either kind can need with these limits, unless [a cancel has overfilled the list](#a-cancel-can-overfill-the-list). |
 | `limits.work_for(rows, changes)` | Returns the same for an ordinary round on a table of a given size. |
 | `limits.update_work_for(rows, changes)` | Returns the steps and ticks of the update's formula, even where an ordinary round would start instead. |
 
@@ -61,7 +62,7 @@ A *step* is at most one comparison and one move of a row. Whatever the keys are,
 
 steps: one to apply each waiting change, one to look at each slot, and one for each row in each merge pass. The announced total assumes that every waiting change adds a row, so a round may finish early.
 
-The whole waiting list is free again as soon as a round starts. Between rounds, a change only waits if others are waiting, so a new table can be filled at once. A table does no locking.
+The whole waiting list is free again as soon as a round starts, unless a cancel has overfilled it. Between rounds, a change only waits if others are waiting, so a new table can be filled at once. A table does no locking.
 
 **A table can't be copied, and nor can a record, a list or anything else that holds one.** A program that tries doesn't compile. Storing a table, as in `var craft = Craft { table }`, moves it, so from then on you have to use `craft.table`. Two tables can't be compared either. Rows, changes, `Limits`, `Work` and `Progress` are ordinary values. *Stet does let a test write `copy table`, though it never copies one unasked.*
 
@@ -97,7 +98,7 @@ fn main() {
 
     1 + rows + changes * (4 + ceil(log2(changes)))
 
-steps, however many slots there are. `rows` is the size of the last finished order. `changes` is the number of waiting changes, if any are waiting, and otherwise the number of different slots that accepted changes have named since the last round started. **If that isn't fewer steps than an ordinary round would announce, an ordinary round starts instead.** `progress.is_update` says which kind is running, or ran last.
+steps, however many slots there are. `rows` is the size of the last finished order. `changes` is the number of waiting changes, if any are waiting, and otherwise the number of different slots that accepted changes have named since the last round started. [After a cancel](#canceling-a-round) it may be more. **If that isn't fewer steps than an ordinary round would announce, an ordinary round starts instead.** `progress.is_update` says which kind is running, or ran last.
 
 Whatever the keys are, an update really takes
 
@@ -108,7 +109,7 @@ steps. `waiting` is the number of waiting changes that it took, `changed` is the
 2. One to look at each changed slot.
 3. One for each fresh row in each pass of sorting them.
 4. One for each fresh row and each row of the old order, to merge the two. An out-of-date row is passed over, which takes its step too.
-5. One to clear the mark on each changed slot.
+5. One to retire the mark on each changed slot, so that they can all be cleared at once.
 6. One to show the new order to readers.
 
 So it takes all that it announced if every change was a waiting put to a different slot, and otherwise fewer steps.
@@ -142,29 +143,46 @@ The unluckiest change arrives just after an update's first tick. It waits for th
 
 Use the most rows that your order can have. These figures hold so long as no round is longer than that update. An ordinary round of this queue takes 261 ticks, so sort it for the first time before the changes begin to arrive. If a burst fills all 64 places, that update takes up to 24 ticks.
 
+## Canceling a round
+`table.cancel()` ends a running round of either kind at once, and returns `true`. That takes a fixed amount of work, however large the table is and however far the round has got. With no round running, it returns `false` and changes nothing.
+
+- Readers keep seeing the last finished order, and ticks are idle until you start another round.
+- `progress.is_canceled` is true until then. `progress` keeps that round's kind and its `used` and `announced` figures, and `percent()` stays where it had got to.
+- The table is between rounds. Changes that were waiting go on waiting, and a new one waits only if others do.
+- **No change is undone.** Those that the round had taken show in the next round that finishes. Any that it hadn't yet applied wait again, ahead of the others, and `waiting_count()` includes them.
+- A round is due, and you can start either kind straight away. It makes its own announcement, and its progress starts from zero. An update's `changes` is then the number of waiting changes, plus the number of different slots that other changes have named since the last finished round started.
+
+### A cancel can overfill the list
+A round applies the changes that it took in its first steps. If you cancel before it has done so, and others have arrived, up to `2 * waiting` can be waiting. Whenever more than `waiting` are:
+- New changes are refused with `:waiting_list_is_full`. Once the next round starts, each extra change still takes up a place, until a step has applied it.
+- **That round may announce more than `worst_case()`,** by a step for each extra change. No round ever announces more than `limits.work_for(limits.slots, 2 * limits.waiting)`. With 4,096 slots, 64 waiting and an allowance of 200, both come to 267 ticks.
+
+This can't happen if `allowance` is at least `waiting`, and a round always gets a tick before it's canceled.
+
 ## Memory
 When `Table.new` returns, all the memory that the table will ever use is resident. No later call brings in more, whatever the limits, the blank row and the kinds of key and value are.
 
 **Holding that memory resident afterwards, against swapping, is the host's job,** as with `mlockall` on Linux. So are the program's code and its stack. A put needs about one row of stack, and `Table.new` brings in that much below the place that it's called from.
 
 ## What's proved
-- **No tick takes more steps than its allowance,** in either kind of round, and it makes no more comparisons, moves or looks at slots than it takes steps. Once the table is made, the only other call that does any of those is `submit`, which makes at most one move, into a slot or the waiting list. A change that reaches its slot also marks it as changed. A round ends by trading two buffers. *This counts calls of the functions that do those jobs: `Row.is_before`, `Row.move_to`, `Slots.apply`, `Slots.look_at`, `Slots.look_at_changed` and `ChangeList.push`, and in a tick `SlotSet.has` and `SlotSet.pop`, which read and clear a mark. That no loop or copy goes around them is only tested.*
-- **No round exceeds its announced steps or ticks,** and no announcement exceeds `worst_case()`. After the announced number of ticks the round has finished, whatever changes arrived meanwhile (proved.stet). `next_round()` is never too low for the changes accepted so far, even during a round. `start`, `worst_case` and `work_for` give just what the ordinary round's formula does, and `percent()` is the share of the announced steps that's been used, rounded down.
-- **Asking for an update never announces more than an ordinary round would.** `start_update` announces what `next_update()` said. Between rounds that's the update's formula if it gives fewer steps, and otherwise the ordinary announcement, and `is_update` says which. During a round, `next_update()` is never too low for the changes accepted so far, and never above `next_round()`. `update_work_for` gives just what the formula does.
+- **No tick takes more steps than its allowance,** in either kind of round, and it makes no more comparisons, moves or looks at slots than it takes steps. Once the table is made, the only other call that does any of those is `submit`, which makes at most one move, into a slot or the waiting list. A change that reaches its slot also marks it as changed. A round ends by trading two buffers. *This counts calls of the functions that do those jobs: `Row.is_before`, `Row.move_to`, `Slots.apply`, `Slots.look_at`, `Slots.look_at_changed` and `ChangeList.push`, and in a tick `SlotSet.has` and `SlotSet.retire`, which read and retire a mark. That no loop or copy goes around them is only tested.*
+- **No round exceeds its announced steps or ticks,** and no announcement exceeds `worst_case()` unless the list is overfull. Only a cancel can make it so, and even then none exceeds `work_for(slots, 2 * waiting)`. After the announced number of ticks a round that isn't canceled has finished, whatever changes arrived meanwhile (proved.stet). `next_round()` is never too low for the changes accepted so far, even during a round, provided that round isn't canceled. `start`, `worst_case` and `work_for` give just what the ordinary round's formula does, and `percent()` is the share of the announced steps that's been used, rounded down.
+- **Asking for an update never announces more than an ordinary round would.** `start_update` announces what `next_update()` said. Between rounds that's the update's formula if it gives fewer steps, and otherwise the ordinary announcement, and `is_update` says which. During a round that goes on to finish, `next_update()` is never too low for the changes accepted so far, and never above `next_round()`. `update_work_for` gives just what the formula does.
 - **An update ends with exactly the order that an ordinary round would have given,** whatever rounds came before. *The next rule says what that order is, for both kinds. proved.stet also compares the two directly, for `(u8, Int)` keys.*
 - **Readers never see a half-sorted table.** `rows()` is always in order, and changes only on the tick that finishes a round. It then has exactly the rows that the changes accepted before that round's start add up to.
-- **A change is refused openly or never lost.** It's refused only if its slot doesn't exist, or it has to wait and the list is full, and then nothing changes. Only a change that has to wait takes a place in the list. Accepted changes take effect in order. If no round is running or due, readers see the result of them all. No round is due in a new table, or after a round during which no change was offered.
+- **A change is refused openly or never lost.** It's refused only if its slot doesn't exist, or it has to wait and the list is full, and then nothing changes. Any extra changes that a cancel left count toward filling it. Only a change that has to wait takes a place in the list. Accepted changes take effect in order. If no round is running or due, readers see the result of them all. No round is due in a new table, or after a round during which no change was offered.
+- **Canceling never changes what readers see, and loses no change.** The next round to finish, of either kind, shows every change that was accepted before it started (proved.stet). `cancel` says yes just when a round is running, and otherwise changes nothing. It leaves a round due, and keeps the progress figures and the percentage, which is below 100. It compares no row, moves none and looks at no slot. *That the rest of its work is fixed is only tested.*
 - **A move changes nothing in a table, and doesn't allocate,** whatever state the table is in. *This is proved of one function in proved.stet, which moves tables into a record, into and out of a place in a list, and back to its caller. Put `claim never allocates` on your own code to have its moves checked.*
 - **Every call in the table above ends, and none panics or recurses.** Apart from `Table.new`, which can run out of memory, none allocates or frees. *Printing a `Refusal` does allocate, as making any text does, so match on its case or use its `name` where that matters.*
 
 The proofs cover tables of every size. They're checked for the types that this project's programs use, which include `Int` and `(u8, Int)` keys. The claims on moves, and on the work and memory of the calls that only read, are in proved.stet, and are checked for `(u8, Int)` keys alone. The package checks none of these rules at run time. Your own code may check that a number that it puts in a `Limits` or a slot is in range, and panic if it isn't.
 
 ## What's only tested
-- That a call does no work but its steps and a fixed overhead. test/cost.py counts all that each call does, with `stet eval --cost`, at every tick of small tables and at each change of phase in one of 8,193 slots. It uses wide rows to catch a single copy or comparison too many, and allows a change two copies, since a put's row goes by way of the stack. It does so for both kinds of round, counts unoptimized code, and needs Python 3. It also fails if a new public call is missing from it, proved.stet or test/importer.sh.
+- That a call does no work but its steps and a fixed overhead. test/cost.py counts all that each call does, with `stet eval --cost`, at every tick of small tables and at each change of phase in one of 8,193 slots. It uses wide rows to catch a single copy or comparison too many, and allows a change two copies, since a put's row goes by way of the stack. It does so for both kinds of round, tries `cancel` at each of those points, and also counts every call after a cancel. It counts unoptimized code, and needs Python 3. It also fails if a new public call is missing from it, proved.stet or test/importer.sh.
 - That an ordinary round takes no fewer steps than its formula says, so that the worst case is really reached.
 - That an update takes just the steps given above, whatever the keys are.
 - The queue's figures. tests/updates.tests runs it for 20,000 frames at each rate.
-- That memory doesn't grow once the table is made. The proofs only rule out allocating, so test/memory.sh measures the process on Linux, for tables of a million slots, for one that's moved, for rows of 1.5 MB, and for drawn limits, blanks and kinds of row. It does that for both kinds of round, and checks a large table's size when it's made.
+- That memory doesn't grow once the table is made. The proofs only rule out allocating, so test/memory.sh measures the process on Linux, for tables of a million slots, for one that's moved, for one whose round is canceled, for rows of 1.5 MB, and for drawn limits, blanks and kinds of row. It does that for both kinds of round, and checks a large table's size when it's made.
 - That the blank row changes no figure that a later call gives.
 - That a table can't be copied. The compiler enforces that for every program, since `Table` is a `unique type`. test/copying.py fails if it stops doing so, for any of five ways to copy and ten kinds of holder.
 - That another project can add the package and be released. test/importer.sh releases the first example, and a program with types of its own under `must not panic` and `must terminate`. It also runs the other two examples and tests/moves.tests there, and follows the two steps that confirm that the loop ends.
@@ -175,19 +193,19 @@ The proofs count comparisons and moves, and not time, so measure a tick on your 
 
 | Rows | Making the table | Ticks of 1,000 steps | A median tick | The longest tick | The longest in the first round | A whole round | Std's sort, which can't pause |
 |-:|-:|-:|-:|-:|-:|-:|-:|
-| 1,000 | 0.06 ms | 11 | 2 µs | 5 µs | 5 µs | 0.02 ms | 0.01 ms |
-| 100,000 | 2 ms | 1,800 | 2 µs | 33 µs | 23 µs | 4 ms | 3 ms |
-| 1,000,000 | 14 ms | 21,000 | 3 µs | 137 µs | 58 µs | 85 ms | 40 ms |
+| 1,000 | 0.07 ms | 11 | 2 µs | 14 µs | 5 µs | 0.02 ms | 0.015 ms |
+| 100,000 | 2 ms | 1,800 | 2 µs | 64 µs | 27 µs | 4 ms | 3 ms |
+| 1,000,000 | 15 ms | 21,000 | 3 µs | 252 µs | 120 µs | 94 ms | 42 ms |
 
 It then times nine updates of the same table, each after puts to different random slots:
 
 | Rows | Changes | An update's ticks | A median tick | The longest tick | A whole update | An ordinary round's ticks | A whole ordinary round |
 |-:|-:|-:|-:|-:|-:|-:|-:|
-| 1,000 | 10 | 2 | 3 µs | 6 µs | 0.005 ms | 11 | 0.02 ms |
-| 4,000 | 11 | 5 | 3 µs | 6 µs | 0.015 ms | 52 | 0.1 ms |
-| 100,000 | 100 | 102 | 4 µs | 23 µs | 0.4 ms | 1,800 | 4 ms |
-| 1,000,000 | 1,000 | 1,014 | 5 µs | 40 µs | 5 ms | 21,000 | 85 ms |
+| 1,000 | 10 | 2 | 3 µs | 5 µs | 0.004 ms | 11 | 0.02 ms |
+| 4,000 | 11 | 5 | 4 µs | 6 µs | 0.016 ms | 52 | 0.1 ms |
+| 100,000 | 100 | 102 | 4 µs | 30 µs | 0.4 ms | 1,800 | 4 ms |
+| 1,000,000 | 1,000 | 1,014 | 5 µs | 65 µs | 6 ms | 21,000 | 94 ms |
 
 **An update's median tick takes up to twice as long as an ordinary round's,** so measure both kinds when you choose an allowance.
 
-The longest tick in any of those runs took 1.3 ms. That machine can interrupt a program at any time, and a rare tick of a few milliseconds turns up there in late rounds as well as first ones.
+That machine can interrupt a program at any time, and a rare tick of a few milliseconds turns up there in late rounds as well as first ones.
