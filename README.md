@@ -165,17 +165,28 @@ When `Table.new` returns, all the memory that the table will ever use is residen
 **Holding that memory resident afterwards, against swapping, is the host's job,** as with `mlockall` on Linux. So are the program's code and its stack. A put needs about one row of stack, and `Table.new` brings in that much below the place that it's called from.
 
 ## What's proved
-- **No tick takes more steps than its allowance,** in either kind of round, and it makes no more comparisons, moves or looks at slots than it takes steps. Once the table is made, the only other call that does any of those is `submit`, which makes at most one move, into a slot or the waiting list. A change that reaches its slot also marks it as changed. A round ends by trading two buffers. *This counts calls of the functions that do those jobs: `Row.is_before`, `Row.move_to`, `Slots.apply`, `Slots.look_at`, `Slots.look_at_changed` and `ChangeList.push`, and in a tick `SlotSet.has` and `SlotSet.retire`, which read and retire a mark. That no loop or copy goes around them is only tested.*
-- **No round exceeds its announced steps or ticks,** and no announcement exceeds `worst_case()` unless the list is overfull. Only a cancel can make it so, and even then none exceeds `work_for(slots, 2 * waiting)`. After the announced number of ticks a round that isn't canceled has finished, whatever changes arrived meanwhile (proved.stet). `next_round()` is never too low for the changes accepted so far, even during a round, provided that round isn't canceled. `start`, `worst_case` and `work_for` give just what the ordinary round's formula does, and `percent()` is the share of the announced steps that's been used, rounded down.
-- **Asking for an update never announces more than an ordinary round would.** `start_update` announces what `next_update()` said. Between rounds that's the update's formula if it gives fewer steps, and otherwise the ordinary announcement, and `is_update` says which. During a round that goes on to finish, `next_update()` is never too low for the changes accepted so far, and never above `next_round()`. `update_work_for` gives just what the formula does.
-- **An update ends with exactly the order that an ordinary round would have given,** whatever rounds came before. *The next rule says what that order is, for both kinds. proved.stet also compares the two directly, for `(u8, Int)` keys.*
-- **Readers never see a half-sorted table.** `rows()` is always in order, and changes only on the tick that finishes a round. It then has exactly the rows that the changes accepted before that round's start add up to.
-- **A change is refused openly or never lost.** It's refused only if its slot doesn't exist, or it has to wait and the list is full, and then nothing changes. Any extra changes that a cancel left count toward filling it. Only a change that has to wait takes a place in the list. Accepted changes take effect in order. If no round is running or due, readers see the result of them all. No round is due in a new table, or after a round during which no change was offered.
-- **Canceling never changes what readers see, and loses no change.** The next round to finish, of either kind, shows every change that was accepted before it started (proved.stet). `cancel` says yes just when a round is running, and otherwise changes nothing. It leaves a round due, and keeps the progress figures and the percentage, which is below 100. It compares no row, moves none and looks at no slot. *That the rest of its work is fixed is only tested.*
-- **A move changes nothing in a table, and doesn't allocate,** whatever state the table is in. *This is proved of one function in proved.stet, which moves tables into a record, into and out of a place in a list, and back to its caller. Put `claim never allocates` on your own code to have its moves checked.*
-- **Every call in the table above ends, and none panics or recurses.** Apart from `Table.new`, which can run out of memory, none allocates or frees. *Printing a `Refusal` does allocate, as making any text does, so match on its case or use its `name` where that matters.*
+Each rule covers both kinds of round.
 
-The proofs cover tables of every size. They're checked for the types that this project's programs use, which include `Int` and `(u8, Int)` keys. The claims on moves, and on the work and memory of the calls that only read, are in proved.stet, and are checked for `(u8, Int)` keys alone. The package checks none of these rules at run time. Your own code may check that a number that it puts in a `Limits` or a slot is in range, and panic if it isn't.
+- **No tick takes more steps than its allowance.** For each step it makes at most one comparison, one move and one look at a slot. Once the table is made, the only other call that does any of those is `submit`, which makes at most one move.
+- **No round exceeds its announced steps or ticks.** Unless it's canceled, it has finished after that many ticks, whatever changes arrived meanwhile.
+- **No announcement exceeds `worst_case()`,** unless [a cancel has overfilled the list](#a-cancel-can-overfill-the-list). Even then, none exceeds `work_for(slots, 2 * waiting)`.
+- **A round announces what `next_round()` or `next_update()` said just before it started.** A forecast made during a round is never too low, unless more changes are accepted or that round is canceled.
+- **Announcements follow the formulas above,** and so do `worst_case`, `work_for` and `update_work_for`. *The number of `changes` that an update counts after a cancel is only tested.*
+- **`percent()` is the share of the announced steps that's been used,** rounded down, during a round and after a cancel. Otherwise it's 100.
+- **Asking for an update never announces more than an ordinary round would.** An update starts just when it announces fewer steps, and `is_update` says whether it did.
+- **An update ends with exactly the order that an ordinary round would have given,** whatever rounds came before.
+- **Readers never see a half-sorted table.** `rows()` is always in order, and changes only on the tick that finishes a round. It then shows exactly the result of the changes that were accepted before that round started.
+- **A change is refused openly or never lost.** It's refused only if its slot doesn't exist, or it has to wait and the list is full, counting any extra changes that a cancel left. A refusal changes nothing. Accepted changes take effect in order, and only those that have to wait take a place in the list.
+- **If no round is running or due, readers see every accepted change.** No round is due in a new table, or when a round finishes and no change was offered during it.
+- **Canceling never changes what readers see, and loses no change.** `cancel` says yes just when a round is running, and otherwise changes nothing. It leaves a round due, and keeps the progress figures and the percentage, which is below 100.
+- **Moving a table changes nothing in it, and doesn't allocate,** even during a round. *This is proved of one sample function, which moves tables through a record and a list. Put `claim never allocates` on your own code to have its moves checked.*
+- **Every call listed under [Using it](#using-it) ends, and none panics or recurses.** Apart from `Table.new`, which can run out of memory, none allocates or frees. *Printing a `Refusal` does allocate, so match on its case or use its `name` where that matters.*
+
+The proofs cover tables of every size, but they have two limits:
+- **They count work by calls** of the package's own functions for comparing a row, moving one and looking at a slot. That no loop or copy goes around those is only tested. So the tests, and not the proofs, show that a cancel takes a fixed amount of work.
+- **They're checked for the types that this project's programs use,** which include `Int` and `(u8, Int)` keys. Those in proved.stet are checked for `(u8, Int)` keys alone. They are the ones on moving a table, on the work and memory of the calls that only read, and on a whole round from start to finish.
+
+The package checks none of these rules at run time. Your own code may check that a number that it puts in a `Limits` or a slot is in range, and panic if it isn't.
 
 ## What's only tested
 - That a call does no work but its steps and a fixed overhead. test/cost.py counts all that each call does, with `stet eval --cost`, at every tick of small tables and at each change of phase in one of 8,193 slots. It uses wide rows to catch a single copy or comparison too many, and allows a change two copies, since a put's row goes by way of the stack. It does so for both kinds of round, tries `cancel` at each of those points, and also counts every call after a cancel. It counts unoptimized code, and needs Python 3. It also fails if a new public call is missing from it, proved.stet or test/importer.sh.
