@@ -8,6 +8,11 @@ pub fn new_table(limits: Limits) -> TestTable {
 
 pub fn put(slot: Size, key: Int) -> Change<Int, Int> { :put(Row { slot, key, value: 0 }) }
 
+// Puts a row in each slot in turn, and starts again after the last.
+pub fn put_rows(edit table: TestTable, count: Size) {
+  for at in 0..count { table.submit(put(at % table.limits.slots, -at)) }
+}
+
 pub fn keys(table: TestTable) -> List<Int> { table.rows().map(row => row.key) }
 
 pub fn slots(table: TestTable) -> List<Size> { table.rows().map(row => row.slot) }
