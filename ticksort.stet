@@ -67,6 +67,10 @@ pub unique type Table<K: Plain + Ordered + Key, V: Plain> {
   claim @progress.used.steps <= @progress.announced.steps
   claim @progress.used.ticks + Int(@progress.is_running) <= @progress.announced.ticks
 
+  // No round announces or takes more than the worst case, whatever calls came before it.
+  claim @progress.announced.steps <= @limits.worst_case().steps
+  claim @progress.announced.ticks <= @limits.worst_case().ticks
+
   // Only a cancel can overfill the list, or make progress report one.
   claim every pub method except [cancel] {
     ((old self).is_overfull() or not @is_overfull())
@@ -257,9 +261,7 @@ pub fn Table.is_round_due(self) -> Bool {
 // The most that the next round can need, if no more changes come before it starts, and any running
 // round is left to finish.
 pub fn Table.next_round(self) -> Work {
-  claim if @waiting_count() <= @limits.waiting {
-    result.steps <= @limits.worst_case().steps and result.ticks <= @limits.worst_case().ticks
-  }
+  claim result.steps <= @limits.worst_case().steps and result.ticks <= @limits.worst_case().ticks
 
   spec worst_with_cancels = @limits.work_for(@limits.slots, 2 * @limits.waiting)
   claim result.steps <= worst_with_cancels.steps and result.ticks <= worst_with_cancels.ticks

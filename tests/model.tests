@@ -54,12 +54,6 @@ fn Model.work_for(self, rows: Int) -> Work {
 
 fn Model.next_round(self) -> Work { @work_for(min(@settled_size + @waiting.size, @limits.slots)) }
 
-// Only a cancel leaves more changes waiting than the limit.
-fn Model.worst_case(self) -> Work {
-  extra = @waiting.size - @limits.waiting
-  if extra > 0 { @work_of(@limits.worst_case().steps + extra) } else { @limits.worst_case() }
-}
-
 // What asking for an update announces, once any round that's running has finished.
 fn Model.next_update(self) -> Work {
   rows = if @round is some(round) { round.answer.size } else { @visible.size }
@@ -115,7 +109,7 @@ fn Model.start(edit self, edit table: TestTable) {
 
   forecast = table.next_round()
   announced = table.start()
-  expect announced == forecast and announced.ticks <= @worst_case().ticks
+  expect announced == forecast and announced.ticks <= @limits.worst_case().ticks
   expect announced == @next_round()
   @begin_round(announced, is_update: false)
 }
@@ -222,7 +216,7 @@ fn Model.expect_same(self, table: TestTable) {
   }
 
   // During a round, the forecast may allow for rows that the round turns out not to add.
-  expect @next_round().steps <= table.next_round().steps <= @worst_case().steps
+  expect @next_round().steps <= table.next_round().steps <= @limits.worst_case().steps
   expect @next_update().steps <= table.next_update().steps <= table.next_round().steps
   expect @next_update().ticks <= table.next_update().ticks <= table.next_round().ticks
   if @round is none { expect table.next_update() == @next_update() }
