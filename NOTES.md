@@ -1,7 +1,7 @@
 # Notes
 
 ## Open questions about the spec
-- **Is it all right that a round after a cancel can announce up to `waiting` steps more than `worst_case()`?** The ticket on canceling doesn't mention the changes that a round has taken but not yet applied. By rule 5 they wait again, so a cancel can leave up to `2 * waiting` in the list, and the next round takes them all. Until no more than `waiting` of those are left, the list has less room than usual. Each alternative breaks something that was asked for: refusing such a cancel, raising `worst_case()` for programs that never cancel, or having `submit` make two moves, which can exceed the allowance.
+None.
 
 ## Rules that must always hold
 A round is an ordinary one or an update, and each rule covers both.
@@ -21,6 +21,7 @@ A round is an ordinary one or an update, and each rule covers both.
 13. Asking for an update never announces more than an ordinary round would.
 14. Canceling takes a fixed amount of work, however large the table is and however far the round has got.
 15. Canceling never changes what readers see.
+16. No round announces or takes more steps or ticks than the worst case for its limits, whatever I cancel.
 
 ## Other rules
 - A put replaces the row in its slot. Removing from an empty slot is accepted and does nothing.

@@ -52,7 +52,7 @@ A table has numbered *slots*, each empty or holding one row with a key and a val
 | `table.rows()` | Lends the last finished order, without copying it. |
 | `table.progress` | Has `is_running`, `is_update`, `is_canceled`, the steps and ticks `used` and `announced`, and `percent()`. |
 | `table.waiting_count()` | Says how many changes are waiting. |
-| `limits.worst_case()` | Returns the most that any round of either kind can need with these limits, unless [a cancel has overfilled the list](#a-cancel-can-overfill-the-list). |
+| `limits.worst_case()` | Returns the most that any round of either kind can need with these limits, whatever you cancel. That's an ordinary round on a full table, with `2 * waiting` changes. |
 | `limits.work_for(rows, changes)` | Returns the same for an ordinary round on a table of a given size. |
 | `limits.update_work_for(rows, changes)` | Returns the steps and ticks of the update's formula, even where an ordinary round would start instead. |
 
@@ -155,7 +155,7 @@ Use the most rows that your order can have. These figures hold so long as no rou
 ### A cancel can overfill the list
 A round applies the changes that it took in its first steps. If you cancel before it has done so, and others have arrived, up to `2 * waiting` can be waiting. Whenever more than `waiting` are:
 - New changes are refused with `:waiting_list_is_full`. Once the next round starts, each extra change still takes up a place, until a step has applied it.
-- **That round may announce more than `worst_case()`,** by a step for each extra change. No round ever announces more than `limits.work_for(limits.slots, 2 * limits.waiting)`. With 4,096 slots, 64 waiting and an allowance of 200, both come to 267 ticks.
+- That round takes them all, which is why `worst_case()` allows for `2 * waiting` changes.
 
 This can't happen if `allowance` is at least `waiting`, and a round always gets a tick before it's canceled.
 
@@ -169,7 +169,7 @@ Each rule covers both kinds of round.
 
 - **No tick takes more steps than its allowance.** For each step it makes at most one comparison, one move and one look at a slot. Once the table is made, the only other call that does any of those is `submit`, which makes at most one move.
 - **No round exceeds its announced steps or ticks.** Unless it's canceled, it has finished after that many ticks, whatever changes arrived meanwhile.
-- **No announcement exceeds `worst_case()`,** unless [a cancel has overfilled the list](#a-cancel-can-overfill-the-list). Even then, none exceeds `work_for(slots, 2 * waiting)`.
+- **No round announces or takes more steps or ticks than `worst_case()`,** whatever you cancel.
 - **A round announces what `next_round()` or `next_update()` said just before it started.** A forecast made during a round is never too low, unless more changes are accepted or that round is canceled.
 - **Announcements follow the formulas above,** and so do `worst_case`, `work_for` and `update_work_for`. *The number of `changes` that an update counts after a cancel is only tested.*
 - **`percent()` is the share of the announced steps that's been used,** rounded down, during a round and after a cancel. Otherwise it's 100.

@@ -263,9 +263,6 @@ pub fn Table.is_round_due(self) -> Bool {
 pub fn Table.next_round(self) -> Work {
   claim result.steps <= @limits.worst_case().steps and result.ticks <= @limits.worst_case().ticks
 
-  spec worst_with_cancels = @limits.work_for(@limits.slots, 2 * @limits.waiting)
-  claim result.steps <= worst_with_cancels.steps and result.ticks <= worst_with_cancels.ticks
-
   // Between rounds, it overstates the work only by supposing that each waiting change adds a row.
   // During one, it's no less than it will be once that round has finished.
   spec most_rows = min(rows_in(@snapshot()).size + @waiting_count(), @limits.slots)

@@ -15,13 +15,15 @@ pub data Limits {
 
 pub data Work { steps: Int = 0, ticks: Int = 0 } where steps >= 0 and ticks >= 0
 
-// The most that any round of any table with these limits can need. If a cancel leaves more than
-// `waiting` changes in the list, the next round may need a step more for each extra one.
+// The most that any round of any table with these limits can need. That's an ordinary round on a
+// full table, with the `2 * waiting` changes that a cancel can leave in the list.
 pub fn Limits.worst_case(self) -> Work {
-  claim result.steps == @waiting + @slots + sort.steps_in_passes(1, @slots)
+  claim result.steps == 2 * @waiting + @slots + sort.steps_in_passes(1, @slots)
   claim (result.ticks - 1) * @allowance < result.steps <= result.ticks * @allowance
 
-  @work_for(rows: @slots, changes: @waiting)
+  // That many changes may not fit in a Size, so this can't call `work_for`.
+  steps = 2 * @waiting + @slots + sort.steps_to_sort(@slots)
+  Work { steps, ticks: steps.ceil_div(@allowance) }
 }
 
 // What a round needs to apply this many changes and sort this many rows, whatever their keys are.

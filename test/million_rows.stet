@@ -29,7 +29,9 @@ fn main() {
     if table.rows() != expected { panic("the order is wrong") }
   }
 
-  if table.progress.used != limits.worst_case() { panic("the second round is the worst case") }
+  if table.progress.used != limits.work_for(limits.slots, limits.waiting) {
+    panic("the second round has a full table and a full list")
+  }
 
   // With one more than 833,333 changes, an ordinary round would start instead.
   for changes in [0, 833_333] {
@@ -56,9 +58,7 @@ fn main() {
     if not table.cancel() { panic("the round should have been canceled") }
   }
 
-  if table.next_round() != limits.work_for(limits.slots, 2 * limits.waiting) {
-    panic("this is the worst case after a cancel")
-  }
+  if table.next_round() != limits.worst_case() { panic("this is the worst case") }
 
   for _ in 1..table.start_update().ticks { _ = table.tick() }
   if not table.cancel() { panic("the update should have had a tick left") }

@@ -60,7 +60,7 @@ pub fn every_stage(plan: Plan) -> List<Stage> {
   most = if plan.is_update {
     limits.update_work_for(limits.slots, limits.waiting)
   } else {
-    limits.worst_case()
+    limits.work_for(limits.slots, limits.waiting)
   }
 
   with_ticks(List.filled_by(most.ticks + 1, ticks => ticks))
@@ -77,7 +77,8 @@ pub fn turning_points(plan: Plan) -> List<Stage> {
     for step in limits.waiting..spliced - limits.slots by limits.waiting { steps.push(step) }
     steps.extend([spliced, last])
   } else {
-    for step in limits.waiting..=limits.worst_case().steps by limits.slots { steps.push(step) }
+    last = limits.work_for(limits.slots, limits.waiting).steps
+    for step in limits.waiting..=last by limits.slots { steps.push(step) }
   }
 
   for step in steps {

@@ -2,11 +2,15 @@ import ticksort { Limits, Work }
 import ./helpers { finish_round, new_table, put, run_round }
 
 test "the worst case is known from the limits alone" {
-  // That's 16 changes, 1,000 slots and ten passes over 1,000 rows.
+  // That's 32 changes, 1,000 slots and ten passes over 1,000 rows.
   limits = Limits { slots: 1000, waiting: 16, allowance: 100 }
-  expect limits.worst_case() == Work { steps: 11_016, ticks: 111 }
+  expect limits.worst_case() == Work { steps: 11_032, ticks: 111 }
   expect limits.work_for(rows: 8, changes: 0) == Work { steps: 1024, ticks: 11 }
   expect Limits { slots: 1, waiting: 0, allowance: 1 }.worst_case() == Work { steps: 1, ticks: 1 }
+  small = Limits { slots: 100, waiting: 8, allowance: 10 }
+  expect small.worst_case() == Work { steps: 816, ticks: 82 }
+  queue = Limits { slots: 4096, waiting: 64, allowance: 200 }
+  expect queue.worst_case() == Work { steps: 53_376, ticks: 267 }
 }
 
 test "an update's work is known from the limits alone, and the slots play no part" {
@@ -20,11 +24,11 @@ test "an update's work is known from the limits alone, and the slots play no par
 
 test "the largest limits don't overflow" {
   limits = Limits { slots: 1 << 56, waiting: 1 << 56, allowance: 1 }
-  expect limits.worst_case() == Work { steps: 58 << 56, ticks: 58 << 56 }
+  expect limits.worst_case() == Work { steps: 59 << 56, ticks: 59 << 56 }
   expect limits.update_work_for(rows: 1 << 56, changes: 1 << 56).ticks == (61 << 56) + 1
 }
 
-test "a full table with a full waiting list needs exactly the worst case" {
+test "a full table with a full waiting list needs exactly the work for that size" {
   limits = Limits { slots: each(1, 2, 7, 16, 17), waiting: 3, allowance: each(1, 2, 5, 500) }
   var table = new_table(limits)
   for slot in 0..limits.slots { table.submit(put(slot, -slot)) }
@@ -32,9 +36,9 @@ test "a full table with a full waiting list needs exactly the worst case" {
   for key in 0..3 { table.submit(put(0, key)) }
   _ = finish_round(edit table)
 
-  expect table.next_round() == limits.worst_case() and table.start() == limits.worst_case()
-  expect finish_round(edit table) == limits.worst_case().ticks
-  expect table.progress.used == limits.worst_case()
+  needed = limits.work_for(limits.slots, limits.waiting)
+  expect table.next_round() == needed and table.start() == needed
+  expect finish_round(edit table) == needed.ticks and table.progress.used == needed
 }
 
 test "progress rises by the allowance on each tick" {

@@ -20,16 +20,21 @@ test "a round that follows a cancel stays within the worst case" {
 }
 
 test "a round that takes two full waiting lists needs exactly the worst case" {
-  limits = Limits { slots: 100, waiting: 8, allowance: 10 }
+  limits = Limits {
+    slots: each(1, 2, 7, 16, 17, 100),
+    waiting: 8,
+    allowance: each(1, 2, 5, 10, 500),
+  }
+
   var table = new_table(limits)
-  put_rows(edit table, 100)
+  put_rows(edit table, limits.slots)
   for _ in 0..2 {
     _ = table.start()
     put_rows(edit table, 8)
     expect table.cancel()
   }
 
-  worst = Work { steps: 816, ticks: 82 }
-  expect table.start() == worst and limits.worst_case() == worst
-  expect finish_round(edit table) == 82 and table.progress.used == worst
+  worst = limits.worst_case()
+  expect table.next_round() == worst and table.start() == worst
+  expect finish_round(edit table) == worst.ticks and table.progress.used == worst
 }
