@@ -1,5 +1,5 @@
 import ticksort { Limits }
-import ./helpers { finish_round, keys, new_table, put, run_round }
+import ./helpers { finish_round, keys, new_table, put, put_rows, run_round }
 
 test "a change that arrives during a round waits for the next one" {
   var table = new_table(Limits { slots: 4, waiting: 2, allowance: 1 })
@@ -62,4 +62,20 @@ test "changes keep their order as the list goes around its ring" {
     _ = finish_round(edit table)
     if round > 0 { expect keys(table) == [round * count - 1, round * count] }
   }
+}
+
+test "a change that's refused while none is waiting is told that the list has no room" {
+  var table = new_table(Limits { slots: 100, waiting: 8, allowance: 10 })
+  put_rows(edit table, 100)
+  for _ in 0..2 {
+    _ = table.start()
+    put_rows(edit table, 8)
+    expect table.cancel()
+  }
+
+  _ = table.start()
+  expect table.waiting_count() == 0
+  expect table.submit(put(0, 0)) fails refusal
+    and refusal == :waiting_list_is_full
+    and "{refusal}" == "the waiting list has no room for another change"
 }
