@@ -22,6 +22,7 @@ A round is an ordinary one or an update, and each rule covers both.
 14. Canceling takes a fixed amount of work, however large the table is and however far the round has got.
 15. Canceling never changes what readers see.
 16. No round announces or takes more steps or ticks than the worst case for its limits, whatever I cancel.
+17. The count of free places always tells me whether a change that has to wait will find room.
 
 ## Other rules
 - A put replaces the row in its slot. Removing from an empty slot is accepted and does nothing.

@@ -52,6 +52,7 @@ A table has numbered *slots*, each empty or holding one row with a key and a val
 | `table.rows()` | Lends the last finished order, without copying it. |
 | `table.progress` | Has `is_running`, `is_update`, `is_canceled`, the steps and ticks `used` and `announced`, and `percent()`. |
 | `table.waiting_count()` | Says how many changes are waiting. |
+| `table.free_places()` | Says how many more changes can wait. One that has to wait, for a slot that exists, is refused just when this is 0. |
 | `limits.worst_case()` | Returns the most that any round of either kind can need with these limits, whatever you cancel. That's an ordinary round on a full table, with `2 * waiting` changes. |
 | `limits.work_for(rows, changes)` | Returns the same for an ordinary round on a table of a given size. |
 | `limits.update_work_for(rows, changes)` | Returns the steps and ticks of the update's formula, even where an ordinary round would start instead. |
@@ -154,7 +155,7 @@ Use the most rows that your order can have. These figures hold so long as no rou
 
 ### A cancel can overfill the list
 A round applies the changes that it took in its first steps. If you cancel before it has done so, and others have arrived, up to `2 * waiting` can be waiting. Whenever more than `waiting` are:
-- New changes are refused with `:waiting_list_is_full`. Once the next round starts, each extra change still takes up a place, until a step has applied it.
+- New changes are refused with `:waiting_list_is_full`. Once the next round starts, each extra change still takes up a place, until a step has applied it. So to tell whether there's room, ask `free_places()` and not `waiting_count()`. It's `waiting`, less the changes that are waiting, less those extra ones, and never below 0.
 - That round takes them all, which is why `worst_case()` allows for `2 * waiting` changes.
 
 This can't happen if `allowance` is at least `waiting`, and a round always gets a tick before it's canceled.
@@ -177,6 +178,7 @@ Each rule covers both kinds of round.
 - **An update ends with exactly the order that an ordinary round would have given,** whatever rounds came before.
 - **Readers never see a half-sorted table.** `rows()` is always in order, and changes only on the tick that finishes a round. It then shows exactly the result of the changes that were accepted before that round started.
 - **A change is refused openly or never lost.** It's refused only if its slot doesn't exist, or it has to wait and the list is full, counting any extra changes that a cancel left. A refusal changes nothing. Accepted changes take effect in order, and only those that have to wait take a place in the list.
+- **`free_places()` tells whether a change that has to wait will find room.** If its slot exists, it's refused just when that count is 0, and otherwise takes one off it.
 - **If no round is running or due, readers see every accepted change.** No round is due in a new table, or when a round finishes and no change was offered during it.
 - **Canceling never changes what readers see, and loses no change.** `cancel` says yes just when a round is running, and otherwise changes nothing. It leaves a round due, and keeps the progress figures and the percentage, which is below 100.
 - **Moving a table changes nothing in it, and doesn't allocate,** even during a round. *This is proved of one sample function, which moves tables through a record and a list. Put `claim never allocates` on your own code to have its moves checked.*

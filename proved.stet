@@ -96,6 +96,7 @@ pub fn reading_takes_no_steps(
 
   _ = table.rows()
   _ = table.waiting_count()
+  _ = table.free_places()
   _ = table.is_round_due()
   _ = table.next_round()
   _ = table.next_update()

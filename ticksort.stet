@@ -195,12 +195,21 @@ pub fn Table.rows(self) -> [Row<K, V>] { @published[..@published_size] }
 // How many changes are in the waiting list.
 pub fn Table.waiting_count(self) -> Size { @changes.waiting_count }
 
+// How many more changes can wait. A change that has to wait finds no room just when this is 0.
+pub fn Table.free_places(self) -> Size {
+  claim result == max(@waiting_room() - @waiting_count(), 0)
+
+  // Only a cancel can leave more changes than the limit, whether waiting or taken by a round.
+  extra = max(@changes.taken_count - @limits.waiting, 0)
+  max(@limits.waiting - @changes.waiting_count - extra, 0)
+}
+
 // Accepts a change, which readers will see when the next round to start has finished. Between
 // rounds, a change only waits if others are waiting, so a new table can be filled at once.
 pub fn Table.submit(edit self, change: Change<K, V>) fails Refusal {
   // A change is refused only for these reasons, and then nothing happens.
   spec must_wait = old @progress.is_running or (old self).waiting_count() > 0
-  spec has_no_room = must_wait and (old self).waiting_count() >= (old self).waiting_room()
+  spec has_no_room = must_wait and (old self).free_places() == 0
   claim (fails :no_such_slot) == not change.fits(@limits.slots)
   claim (fails :waiting_list_is_full) == (change.fits(@limits.slots) and has_no_room)
   claim never fails :round_is_running
@@ -215,6 +224,8 @@ pub fn Table.submit(edit self, change: Change<K, V>) fails Refusal {
   claim if succeeds {
     @waiting_count() == (old self).waiting_count() + Int(must_wait) and @has_new_changes
   }
+
+  claim if succeeds { @free_places() == (old self).free_places() - Int(must_wait) }
 
   // Otherwise its slot is counted, unless it has been already.
   claim if succeeds and not must_wait {

@@ -77,7 +77,7 @@ fn frame<K: Plain + Ordered + Key, V: Plain>(
 
   _ = (table.rows().size, table.waiting_count(), table.next_round(), table.progress.percent())
   _ = (table.limits.worst_case(), table.limits.work_for(rows: 1, changes: 1), change.slot())
-  _ = (table.next_update(), table.limits.update_work_for(rows: 1, changes: 1))
+  _ = (table.next_update(), table.limits.update_work_for(rows: 1, changes: 1), table.free_places())
   table.submit(change) catch refusal {
     _ = table.cancel()
     return refusal.name

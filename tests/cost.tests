@@ -36,6 +36,7 @@ type Call =
   | slot
   | rows
   | waiting_count
+  | free_places
   | is_round_due
   | next_round
   | next_update
@@ -126,6 +127,7 @@ pub fn call_at<K: Plain + Ordered + Key, V: Plain>(
     :slot => _ = put.slot()
     :rows => _ = table.rows()
     :waiting_count => _ = table.waiting_count()
+    :free_places => _ = table.free_places()
     :is_round_due => _ = table.is_round_due()
     :next_round => _ = table.next_round()
     :next_update => _ = table.next_update()

@@ -71,9 +71,18 @@ fn Model.update_needs(self) -> Work {
 
 fn Model.refusal(self, slot: Size) -> Refusal? {
   if slot >= @limits.slots { return :no_such_slot }
-  unapplied = if @round is some(round) { round.taken.size - round.applied(@limits) } else { 0 }
-  is_full = @waiting.size >= @limits.waiting or @waiting.size + unapplied >= 2 * @limits.waiting
+  is_full = @waiting.size >= @limits.waiting or @waiting.size + @unapplied() >= 2 * @limits.waiting
   if @must_wait() and is_full { :waiting_list_is_full } else { none }
+}
+
+fn Model.unapplied(self) -> Int {
+  if @round is some(round) { round.taken.size - round.applied(@limits) } else { 0 }
+}
+
+fn Model.free_places(self) -> Int {
+  var free = @limits.waiting - @waiting.size
+  if @unapplied() > @limits.waiting { free -= @unapplied() - @limits.waiting }
+  max(free, 0)
 }
 
 // A round's first steps apply its changes.
@@ -83,6 +92,10 @@ fn Model.must_wait(self) -> Bool { @round is not none or @waiting.size > 0 }
 
 fn Model.submit(edit self, edit table: TestTable, slot: Size, row: Row<Int, Int>?) {
   change: Change<Int, Int> = if row is some(added) { :put(added) } else { :remove(slot) }
+  if @must_wait() and slot < @limits.slots {
+    expect (table.free_places() > 0) == (@refusal(slot) is none)
+  }
+
   if @refusal(slot) is some(expected) {
     expect table.submit(change) fails refusal and refusal == expected
     return
@@ -204,6 +217,7 @@ fn Model.call(edit self, edit table: TestTable, call: Call, value: Int) {
 
 fn Model.expect_same(self, table: TestTable) {
   expect table.rows() == @visible and table.waiting_count() == @waiting.size
+  expect table.free_places() == @free_places()
   expect table.progress.is_running == (@round is not none)
   expect table.is_round_due() == (@canceled is not none or (@has_new_changes and @round is none))
   expect table.progress.is_canceled == (@canceled is not none)

@@ -1,4 +1,4 @@
-import ticksort { Limits }
+import ticksort { Limits, Work }
 import ./helpers { finish_round, keys, new_table, put, put_rows, run_round }
 
 test "a change that arrives during a round waits for the next one" {
@@ -78,4 +78,57 @@ test "a change that's refused while none is waiting is told that the list has no
   expect table.submit(put(0, 0)) fails refusal
     and refusal == :waiting_list_is_full
     and "{refusal}" == "the waiting list has no room for another change"
+}
+
+test "the count of free places follows puts, starts and cancels" {
+  var table = new_table(Limits { slots: 100, waiting: 8, allowance: 10 })
+  expect table.free_places() == 8
+  put_rows(edit table, 100)
+  expect table.free_places() == 8
+  for _ in 0..2 {
+    _ = table.start()
+    expect table.free_places() == 8
+    put_rows(edit table, 8)
+    expect table.free_places() == 0
+    expect table.cancel() and table.free_places() == 0
+  }
+
+  _ = table.start()
+  expect table.waiting_count() == 0 and table.free_places() == 0
+  expect table.submit(put(0, 0)) fails :waiting_list_is_full
+  expect table.tick() == :working and table.free_places() == 8
+  put_rows(edit table, 8)
+  expect table.submit(put(0, 0)) fails :waiting_list_is_full
+}
+
+test "applying a change frees a place only while the round has more than the limit" {
+  limits = Limits { slots: 4, waiting: 2, allowance: 1 }
+  expect limits.worst_case() == Work { steps: 16, ticks: 16 }
+  var table = new_table(limits)
+  put_rows(edit table, 4)
+  _ = table.start()
+  put_rows(edit table, 2)
+  _ = finish_round(edit table)
+  _ = table.start()
+  put_rows(edit table, 2)
+  expect table.cancel()
+
+  _ = table.start()
+  expect table.free_places() == 0
+  expect table.tick() == :working and table.free_places() == 1
+  table.submit(put(0, 0))
+  expect table.free_places() == 0
+  expect table.submit(put(1, 0)) fails :waiting_list_is_full
+  for _ in 0..2 { expect table.tick() == :working and table.free_places() == 1 }
+  _ = finish_round(edit table)
+  expect table.progress.used.ticks == 16
+}
+
+test "with no waiting list no place is ever free, and a change that needn't wait is accepted" {
+  var table = new_table(Limits { slots: 1, waiting: 0, allowance: 1 })
+  expect table.free_places() == 0
+  table.submit(put(0, 1))
+  _ = table.start()
+  expect table.free_places() == 0
+  expect table.tick() == :finished and table.free_places() == 0 and keys(table) == [1]
 }
