@@ -38,7 +38,7 @@ Refusal is Shown {
   fn text(self) -> Text {
     match self {
       :no_such_slot => "the change's slot isn't below Limits.slots"
-      :waiting_list_is_full => "Limits.waiting changes are already waiting for the next round"
+      :waiting_list_is_full => "the waiting list has no room for another change"
       :round_is_running => "a round is already running"
     }
   }
