@@ -26,6 +26,9 @@ done
 stet build tests/memory/huge_rows.stet -o tmp/memory_huge_rows || exit 1
 check tmp/memory_huge_rows
 
+stet build tests/memory/empty_blank.stet -o tmp/memory_empty_blank || exit 1
+check tmp/memory_empty_blank
+
 # A development build lays out its stack differently.
 check stet run tests/memory/huge_rows.stet
 
