@@ -12,7 +12,7 @@ A round is an ordinary one or an update, and each rule covers both.
 4. A finished order is sorted, and has each row that the table had when the round started, once.
 5. A change is either refused to my face, leaving everything as it was, or takes effect in the next round that starts and isn't canceled.
 6. Once the table is made, nothing allocates, recurses or panics. That covers being refused, matching on the reason and reading its `name`. Making a text of a refusal, or saving an order in a list, is my own work, and may allocate.
-7. Once my table is made, using it never makes its memory grow.
+7. Once my table is made, using it never makes its memory grow, whatever blank row I chose. The stack for calls made from deeper than where it was made is the host's job.
 8. The blank row that I choose makes no difference to any later call.
 9. I can add the package to my project and release it, even under `must not panic` and `must terminate`.
 10. My program can't copy a table, or anything that holds one. If it tries, it doesn't compile. A deliberate `copy table` in a test is outside this rule.

@@ -40,7 +40,7 @@ A table has numbered *slots*, each empty or holding one row with a key and a val
 
 | Call | What it does |
 |-|-|
-| `Table.new(limits, blank)` | Makes an empty table. It holds `4 * slots` rows, `2 * waiting` changes and about 9.4 more bytes for each slot, and writes to all of them, so call it at start-up. |
+| `Table.new(limits, blank)` | Makes an empty table. It holds `4 * slots + 1` rows, `2 * waiting` changes and about 9.4 more bytes for each slot, and writes to all of them, so call it at start-up. |
 | `table.submit(change)` | Accepts `:put(row)` or `:remove(slot)`, or fails with `:waiting_list_is_full` or `:no_such_slot`. |
 | `table.is_round_due()` | Says whether no round is running, and there are new changes or the last round was canceled. |
 | `table.next_round()` | Returns the most steps and ticks that an ordinary round could need if it were the next to start. |
@@ -163,7 +163,7 @@ This can't happen if `allowance` is at least `waiting`, and a round always gets 
 ## Memory
 When `Table.new` returns, all the memory that the table will ever use is resident. No later call brings in more, whatever the limits, the blank row and the kinds of key and value are.
 
-**Holding that memory resident afterwards, against swapping, is the host's job,** as with `mlockall` on Linux. So are the program's code and its stack. A put needs about one row of stack, and `Table.new` brings in that much below the place that it's called from.
+**Holding that memory resident afterwards, against swapping, is the host's job,** as with `mlockall` on Linux. So are the program's code, the stack for calls that are made from deeper than where the table was made, and any rows that your own code builds. Apart from `Table.new`, no call copies a large row to the stack.
 
 ## What's proved
 Each rule covers both kinds of round.
@@ -191,11 +191,11 @@ The proofs cover tables of every size, but they have two limits:
 The package checks none of these rules at run time. Your own code may check that a number that it puts in a `Limits` or a slot is in range, and panic if it isn't.
 
 ## What's only tested
-- That a call does no work but its steps and a fixed overhead. test/cost.py counts all that each call does, with `stet eval --cost`, at every tick of small tables and at each change of phase in one of 8,193 slots. It uses wide rows to catch a single copy or comparison too many, and allows a change two copies, since a put's row goes by way of the stack. It does so for both kinds of round, tries `cancel` at each of those points, and also counts every call after a cancel. It counts unoptimized code, and needs Python 3. It also fails if a new public call is missing from it, proved.stet or test/importer.sh.
+- That a call does no work but its steps and a fixed overhead. test/cost.py counts all that each call does, with `stet eval --cost`, at every tick of small tables and at each change of phase in one of 8,193 slots. It uses wide rows to catch a single copy or comparison too many, and allows a change two copies, since a put to an empty slot copies the blank there first. It does so for both kinds of round, tries `cancel` at each of those points, and also counts every call after a cancel. It counts unoptimized code, and needs Python 3. It also fails if a new public call is missing from it, proved.stet or test/importer.sh.
 - That an ordinary round takes no fewer steps than its formula says, so that the worst case is really reached.
 - That an update takes just the steps given above, whatever the keys are.
 - The queue's figures. tests/updates.tests runs it for 20,000 frames at each rate.
-- That memory doesn't grow once the table is made. The proofs only rule out allocating, so test/memory.sh measures the process on Linux, for tables of a million slots, for one that's moved, for one whose round is canceled, for rows of 1.5 MB, and for drawn limits, blanks and kinds of row. It does that for both kinds of round, and checks a large table's size when it's made.
+- That memory doesn't grow once the table is made. The proofs only rule out allocating, so test/memory.sh measures the process on Linux, for tables of a million slots, for one that's moved, for one whose round is canceled, for rows of 1.5 MB, and for drawn limits, blanks and kinds of row. It does that for both kinds of round, and checks a large table's size when it's made. test/blanks.py measures tables that a helper makes, with empty and full blanks of four kinds, in a development build, an optimized one and a release.
 - That the blank row changes no figure that a later call gives.
 - That a table can't be copied. The compiler enforces that for every program, since `Table` is a `unique type`. test/copying.py fails if it stops doing so, for any of five ways to copy and ten kinds of holder.
 - That another project can add the package and be released. test/importer.sh releases the first example, and a program with types of its own under `must not panic` and `must terminate`. It also runs the other two examples and tests/moves.tests there, and follows the two steps that confirm that the loop ends.

@@ -47,12 +47,15 @@ pub type Slots<K: Plain + Ordered + Key, V: Plain> {
   // This is private so that other modules have to call `look_at`, which claims can count.
   rows: List<Row<K, V>?>,
   pub readonly filled: Size,
+  // One slot that holds the blank row, which `apply` copies to an empty one.
+  blank_slot: List<Row<K, V>?>,
   // The slots that changes have named since a round last settled them, and what each slot held
   // then.
   pub readonly changed: SlotSet,
   settled: ProofOnly<List<Row<K, V>?>>,
 }
   claim @filled == @rows.count(slot => slot is not none)
+  claim @blank_slot.size == 1 and @blank_slot[0] is not none
   claim are_in_place(@rows) and are_in_place(@settled)
   claim @changed.capacity() == @rows.size and @settled.size == @rows.size
   claim every at in 0..@rows.size {
@@ -105,11 +108,9 @@ pub proof fn gathering_in_parts<K: Plain + Ordered + Key, V: Plain>(
 }
 
 pub fn Slots.new(count: Size, blank: Row<K, V>) -> Slots<K, V> {
-  // A put builds its optional on the stack. Building one here makes that much stack resident too,
-  // which matters when rows are large.
-  var rows = resident_list(count, some(blank))
-  for edit slot in rows { slot = none }
-  Slots { settled: proof_only(rows), rows, filled: 0, changed: SlotSet.new(count) }
+  rows = resident_list<Row<K, V>?>(count, none)
+  blank_slot = resident_list(1, some(blank))
+  Slots { settled: proof_only(rows), rows, filled: 0, blank_slot, changed: SlotSet.new(count) }
 }
 
 pub fn Slots.size(self) -> Size { @rows.size }
@@ -141,8 +142,14 @@ pub fn Slots.apply(edit self, change: Change<K, V>) {
   @changed.add(change.slot())
   match change {
     :put(row) => {
-      if @rows[row.slot] is none { @filled += 1 }
-      @rows[row.slot] = row
+      // Assigning `some(row)` would build it on the stack first, and a large row would make the
+      // process grow. So the row is written over one that's already there.
+      if @rows[row.slot] is none {
+        @rows[row.slot] = @blank_slot[0]
+        @filled += 1
+      }
+
+      if edit @rows[row.slot] is some(place) { place = row }
     }
     :remove(slot) => {
       if @rows[slot] is not none { @filled -= 1 }

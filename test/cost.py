@@ -53,7 +53,7 @@ def check(slots, waiting, allowance, stages, calls, row="small_row", keys="mixed
             if call in ("compare_rows", "copy_row", "read_every_row"):
                 continue
 
-            # A put's row goes by way of the stack, so a change is allowed a second copy.
+            # A put to an empty slot copies the blank there first, so a change gets a second copy.
             limit = CALL_OVERHEAD + steps * (STEP_OVERHEAD + compare + copy) + changes * copy
             if steps > allowance or work > limit:
                 sys.exit(
