@@ -28,7 +28,7 @@ A round is an ordinary one or an update, and each rule covers both.
 - A put replaces the row in its slot. Removing from an empty slot is accepted and does nothing.
 - Every waiting change takes a place in the list, even if a later one is for the same slot.
 - A round starts only when the caller says so. One may be started with no new changes.
-- Only `Table.new` does work that grows with the table. A tick's grows with its steps, and every other call's is fixed.
+- Only making a table and dropping it do work that grows with the table. A tick's grows with its steps, and every other call's is fixed.
 - Every tick of a round but the last takes its whole allowance.
 - The steps that a round takes never depend on the keys.
 - A slot counts as changed even if its changes left it as it was.

@@ -67,7 +67,7 @@ The whole waiting list is free again as soon as a round starts, unless a cancel 
 
 **A table can't be copied, and nor can a record, a list or anything else that holds one.** A program that tries doesn't compile. Storing a table, as in `var craft = Craft { table }`, moves it, so from then on you have to use `craft.table`. Two tables can't be compared either. Rows, changes, `Limits`, `Work` and `Progress` are ordinary values. *Stet does let a test write `copy table`, though it never copies one unasked.*
 
-**You can move or drop a table at any time,** even in the middle of a round. Return it from a function, store it in a record or a list, or pass it on to be read or edited. A move takes no new memory, and the table goes on exactly where it was.
+**You can move a table at any time,** even in the middle of a round. Return it from a function, store it in a record or a list, or pass it on to be read or edited. A move takes no new memory, and the table goes on exactly where it was. You can drop one at any time too, but [that can stall](#dropping-a-table).
 
 **But don't hand a whole table to or from a `shared` or `locked` provider, through a port.** Stet may rebuild whatever crosses there in new memory, as it does from inside `tasks.isolated`. Nothing is lost, but that allocates and takes as long as a copy. `claim never allocates` refuses such a call. Give the provider its table when you make it, and send it only changes.
 
@@ -165,6 +165,31 @@ When `Table.new` returns, all the memory that the table will ever use is residen
 
 **Holding that memory resident afterwards, against swapping, is the host's job,** as with `mlockall` on Linux. So are the program's code, the stack for calls that are made from deeper than where the table was made, and any rows that your own code builds. Apart from `Table.new`, no call copies a large row to the stack.
 
+### Dropping a table
+**Dropping a table frees its memory, which takes time that grows with the table, outside any allowance.** With 24-byte rows, it has taken 0.5 to 2 ms for a million slots and 3 to 13 ms for 16 million, where a cancel takes about 1 µs.
+
+**A table is dropped without your asking, as early as just after its last use,** and at the latest when its owner's block ends. So the line with its last `tick()` or `cancel()` can take that long. A development build may hide this by dropping it later. A table is also dropped when you overwrite it, when a list lets go of it, and when whatever holds it is dropped.
+
+To choose the moment, write `_ = take table` where you have time to spare. The table keeps its memory until then.
+
+```stet
+import flight/ticksort { Limits, Row, Table }
+
+fn main() {
+  limits = Limits { slots: 1_000_000, waiting: 8, allowance: 1000 }
+  var table = Table.new(limits, blank: Row { slot: 0, key: 0, value: 0 })
+  _ = table.start()
+  was_running = table.cancel()  // This is quick, since it isn't the table's last use.
+  Console.print("canceled: {was_running}")  // canceled: true
+
+  Console.print("the urgent work is done")
+  _ = take table  // This drops it. Without `take`, the line wouldn't put off the drop.
+  Console.print("dropped")
+}
+```
+
+If a record or a list holds the table, `take` that instead. A `return` or a failure that leaves the block before that line drops the table on its way out. So let the function that has a deadline borrow the table, with `edit`, and keep its owner outside.
+
 ## What's proved
 Each rule covers both kinds of round.
 
@@ -182,7 +207,7 @@ Each rule covers both kinds of round.
 - **If no round is running or due, readers see every accepted change.** No round is due in a new table, or when a round finishes and no change was offered during it.
 - **Canceling never changes what readers see, and loses no change.** `cancel` says yes just when a round is running, and otherwise changes nothing. It leaves a round due, and keeps the progress figures and the percentage, which is below 100.
 - **Moving a table changes nothing in it, and doesn't allocate,** even during a round. *This is proved of one sample function, which moves tables through a record and a list. Put `claim never allocates` on your own code to have its moves checked.*
-- **Every call listed under [Using it](#using-it) ends, and none panics or recurses.** Apart from `Table.new`, which can run out of memory, none allocates or frees. *Printing a `Refusal` does allocate, so match on its case or use its `name` where that matters.*
+- **Every call listed under [Using it](#using-it) ends, and none panics or recurses.** Apart from `Table.new`, which can run out of memory, none allocates or frees. *[Dropping a table](#dropping-a-table) does free, and can follow any call that's its last use. Printing a `Refusal` does allocate, so match on its case or use its `name` where that matters.*
 
 The proofs cover tables of every size, but they have two limits:
 - **They count work by calls** of the package's own functions for comparing a row, moving one and looking at a slot. That no loop or copy goes around those is only tested. So the tests, and not the proofs, show that a cancel takes a fixed amount of work.
@@ -196,9 +221,10 @@ The package checks none of these rules at run time. Your own code may check that
 - That an update takes just the steps given above, whatever the keys are.
 - The queue's figures. tests/updates.tests runs it for 20,000 frames at each rate.
 - That memory doesn't grow once the table is made. The proofs only rule out allocating, so test/memory.sh measures the process on Linux, for tables of a million slots, for one that's moved, for one whose round is canceled, for rows of 1.5 MB, and for drawn limits, blanks and kinds of row. It does that for both kinds of round, and checks a large table's size when it's made. test/blanks.py measures tables that a helper makes, with empty and full blanks of four kinds, in a development build, an optimized one and a release.
+- That `_ = take table` puts off the drop until that line. Stet's rules would let a build free the table sooner, so tests/memory/late_drop.stet is measured in an optimized build and in a release.
 - That the blank row changes no figure that a later call gives.
 - That a table can't be copied. The compiler enforces that for every program, since `Table` is a `unique type`. test/copying.py fails if it stops doing so, for any of five ways to copy and ten kinds of holder.
-- That another project can add the package and be released. test/importer.sh releases the first example, and a program with types of its own under `must not panic` and `must terminate`. It also runs the other two examples and tests/moves.tests there, and follows the two steps that confirm that the loop ends.
+- That another project can add the package and be released. test/importer.sh releases the first example, and a program with types of its own under `must not panic` and `must terminate`. It also runs the other three examples and tests/moves.tests there, and follows the two steps that confirm that the loop ends.
 - The package as a whole is also compared with a plain model (tests/model.tests), and run on a million rows (test/million_rows.stet).
 
 ## Speed

@@ -38,6 +38,10 @@ example 3 > src/main.stet
 stet run > "$folder/printed"
 printf 'a list of %s, and seen within 41 ticks\n' 11 21 | diff - "$folder/printed"
 
+example 4 > src/main.stet
+stet run > "$folder/printed"
+printf '%s\n' "canceled: true" "the urgent work is done" "dropped" | diff - "$folder/printed"
+
 # The README says which loop `stet add` mentions, and how to confirm that it ends.
 { echo "must terminate"; example 1; } > src/main.stet
 stet check -v | grep "show that this ends" | cut -d: -f1 > "$folder/printed"
@@ -108,3 +112,12 @@ fn main() {
   fly(u64(0), u64.max_value(), ())
 }
 END
+
+# A release frees a table where it's told to, as test/memory.sh checks that an optimized build does.
+if [ -r /proc/self/smaps_rollup ]; then
+  cp "$package/tests/memory/measure.stet" src
+  sed 's|^import ticksort|import flight/ticksort|' "$package/tests/memory/late_drop.stet" > src/main.stet
+  stet needs src/main.stet --fix
+  stet release
+  out/main
+fi

@@ -29,6 +29,9 @@ check tmp/memory_huge_rows
 stet build tests/memory/empty_blank.stet -o tmp/memory_empty_blank || exit 1
 check tmp/memory_empty_blank
 
+stet build tests/memory/late_drop.stet -o tmp/memory_late_drop || exit 1
+check tmp/memory_late_drop
+
 # A development build lays out its stack differently.
 check stet run tests/memory/huge_rows.stet
 
