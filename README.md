@@ -1,6 +1,8 @@
 # ticksort
 A table that is sorted a little on each tick, for programs that can't give up the processor for an unpredictable time. It's a merge sort with no recursion, which does a fixed amount of work per call and states its worst-case total before it starts. Readers keep seeing the previous finished order, and changes that arrive meanwhile wait in a bounded list. When few rows have changed, an [update](#updates) works them into that order without sorting it all again. A round that's no longer wanted can be [canceled](#canceling-a-round).
 
+The promises about memory and time are for native builds, and [not for JavaScript or Wasm](#which-builds-the-promises-cover).
+
 Add it to your project with `stet add PATH_TO_THIS_FOLDER flight/ticksort`, and then:
 
 ```stet
@@ -161,7 +163,7 @@ A round applies the changes that it took in its first steps. If you cancel befor
 This can't happen if `allowance` is at least `waiting`, and a round always gets a tick before it's canceled.
 
 ## Memory
-When `Table.new` returns, all the memory that the table will ever use is resident. No later call brings in more, whatever the limits, the blank row and the kinds of key and value are.
+When `Table.new` returns in a native build, all the memory that the table will ever use is resident. No later call brings in more, whatever the limits, the blank row and the kinds of key and value are.
 
 **Holding that memory resident afterwards, against swapping, is the host's job,** as with `mlockall` on Linux. So are the program's code, the stack for calls that are made from deeper than where the table was made, and any rows that your own code builds. Apart from `Table.new`, no call copies a large row to the stack.
 
@@ -190,8 +192,17 @@ fn main() {
 
 If a record or a list holds the table, `take` that instead. A `return` or a failure that leaves the block before that line drops the table on its way out. So let the function that has a deadline borrow the table, with `edit`, and keep its owner outside.
 
+## Which builds the promises cover
+**The promises about memory and time cover native builds: a development build, an optimized one and a release.** Those are that using or moving a table never allocates or makes memory grow, that a table has the size given above and is freed when you say, and that a call takes only the time of its steps and a fixed overhead. The measured times are for optimized code, and a development build is slower.
+
+**They don't cover JavaScript** (`--js` or `--lib js`). There ticks do allocate, so the garbage collector can pause any call, and it decides when a dropped table is freed. In Node, a round of a million rows set off five or six collections, and its longest tick took over 1 ms.
+
+**Nor do they cover Wasm,** where the engine decides which pages are resident, and when to compile the code.
+
+**Everything else holds in every build.** You get the same orders, refusals, announcements, forecasts and counts of steps, ticks and free places. So no tick takes more steps than its allowance, no round exceeds its announcement or the worst case, readers never see a half-sorted table, and no change is lost.
+
 ## What's proved
-Each rule covers both kinds of round.
+Each rule covers both kinds of round. Where one rules out allocating or freeing, that's for [native builds](#which-builds-the-promises-cover).
 
 - **No tick takes more steps than its allowance.** For each step it makes at most one comparison, one move and one look at a slot. Once the table is made, the only other call that does any of those is `submit`, which makes at most one move.
 - **No round exceeds its announced steps or ticks.** Unless it's canceled, it has finished after that many ticks, whatever changes arrived meanwhile.
@@ -225,6 +236,7 @@ The package checks none of these rules at run time. Your own code may check that
 - That the blank row changes no figure that a later call gives.
 - That a table can't be copied. The compiler enforces that for every program, since `Table` is a `unique type`. test/copying.py fails if it stops doing so, for any of five ways to copy and ten kinds of holder.
 - That another project can add the package and be released. test/importer.sh releases the first example, and a program with types of its own under `must not panic` and `must terminate`. It also runs the other three examples and tests/moves.tests there, and follows the two steps that confirm that the loop ends.
+- That JavaScript and Wasm builds give the same answers. The proofs are about the source, so test/other_builds.sh compares both with the model. It needs Node.
 - The package as a whole is also compared with a plain model (tests/model.tests), and run on a million rows (test/million_rows.stet).
 
 ## Speed
