@@ -1,0 +1,33 @@
+#!/bin/sh
+# Checks that another project can be released with each shape of key that README.md allows.
+#
+# A release proves the sort again for its own keys, and that's harder for some than for others.
+
+set -eu
+package=$PWD
+folder=$(mktemp -d)
+trap 'rm -rf "$folder"' EXIT
+
+stet new "$folder/app" tool empty
+cd "$folder/app"
+rm -f src/main.tests
+stet add "$package" flight/ticksort
+
+cat > src/main.stet <<'END'
+import flight/ticksort { Limits, Row, Table }
+
+fn sort_with<K: Plain + Ordered + Key>(key: K) {
+  row = Row { slot: 0, key, value: () }
+  var table = Table.new(Limits { slots: 30, waiting: 1, allowance: 1 }, blank: row)
+  table.submit(:put(row))
+  for _ in 0..table.start_update().ticks { _ = table.tick() }
+  if table.rows().size != 1 { panic("readers should see the row") }
+}
+
+fn main() {
+  sort_with(([0; 4], 0))
+}
+END
+
+stet release
+out/main
