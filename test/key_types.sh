@@ -16,6 +16,10 @@ stet add "$package" flight/ticksort
 cat > src/main.stet <<'END'
 import flight/ticksort { Limits, Row, Table }
 
+data Ticket { code: [Int; 3], day: i16 }
+
+Ticket is Ordered
+
 fn sort_with<K: Plain + Ordered + Key>(key: K) {
   row = Row { slot: 0, key, value: () }
   var table = Table.new(Limits { slots: 30, waiting: 1, allowance: 1 }, blank: row)
@@ -24,8 +28,15 @@ fn sort_with<K: Plain + Ordered + Key>(key: K) {
   if table.rows().size != 1 { panic("readers should see the row") }
 }
 
+// Arrays, tuples and records are each nested in others, and come both first and last.
 fn main() {
+  ticket = Ticket { code: [0; 3], day: 0 }
   sort_with(([0; 4], 0))
+  sort_with(ticket)
+  sort_with([[0; 2]; 3])
+  sort_with([(0, 'a'); 3])
+  sort_with([ticket; 2])
+  sort_with((['a'; 2], (true, [u64(0); 2]), ticket))
 }
 END
 
