@@ -235,7 +235,7 @@ The package checks none of these rules at run time. Your own code may check that
 - That `_ = take table` puts off the drop until that line. Stet's rules would let a build free the table sooner, so tests/memory/late_drop.stet is measured in an optimized build and in a release.
 - That the blank row changes no figure that a later call gives.
 - That a table can't be copied. The compiler enforces that for every program, since `Table` is a `unique type`. test/copying.py fails if it stops doing so, for any of five ways to copy and ten kinds of holder.
-- That another project can add the package and be released. test/importer.sh releases the first example, and a program with types of its own under `must not panic` and `must terminate`. It also runs the other three examples and tests/moves.tests there, and follows the two steps that confirm that the loop ends.
+- That another project can add the package and be released. test/importer.sh releases the first example, and a program with types of its own under `must not panic` and `must terminate`. It also runs the other three examples and tests/moves.tests there, and follows the two steps that confirm that the loop ends. test/key_types.sh releases one with six kinds of nested key.
 - That JavaScript and Wasm builds give the same answers. The proofs are about the source, so test/other_builds.sh compares both with the model. It needs Node.
 - The package as a whole is also compared with a plain model (tests/model.tests), and run on a million rows (test/million_rows.stet).
 

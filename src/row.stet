@@ -10,6 +10,10 @@ pub spec fn Row.precedes(self, other: Row<K, V>) -> Bool {
   @key < other.key or (@key == other.key and @slot < other.slot)
 }
 
+pub proof fn Row.order_is_transitive(self, second: Row<K, V>, third: Row<K, V>) {
+  claim if @precedes(second) and second.precedes(third) { @precedes(third) }
+}
+
 pub spec fn is_ordered<K: Plain + Ordered + Key, V: Plain>(rows: [Row<K, V>]) -> Bool {
   every j in 0..rows.size {
     every i in 0..j { rows[i].precedes(rows[j]) }

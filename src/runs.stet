@@ -1,4 +1,7 @@
 // What merging means, stated without cursors or pauses. Only proofs use this module.
+//
+// `prepending_keeps_order` and `order_is_transitive` are only needed for an importer's keys that
+// have arrays in them, so don't prune their steps. test/key_types.sh checks that those are proved.
 
 import ./row { Row, is_ordered }
 
@@ -54,10 +57,22 @@ pub proof fn merging_keeps_order<K: Plain + Ordered + Key, V: Plain>(
   if left.size > 0 and right.size > 0 {
     if right[0].precedes(left[0]) {
       merging_keeps_order(left, right[1..])
+      prepending_keeps_order(right[0], merged(left, right[1..]))
     } else {
       merging_keeps_order(left[1..], right)
+      prepending_keeps_order(left[0], merged(left[1..], right))
     }
   }
+}
+
+proof fn prepending_keeps_order<K: Plain + Ordered + Key, V: Plain>(
+  first: Row<K, V>,
+  rows: [Row<K, V>],
+) {
+  require is_ordered(rows), rows.size > 0, first.precedes(rows[0])
+  claim is_ordered([first] + rows)
+
+  prove every row in rows { first.precedes(row) }
 }
 
 // Ordered runs can be merged from the back too, with the same result.
@@ -77,8 +92,10 @@ pub proof fn merging_from_the_back<K: Plain + Ordered + Key, V: Plain>(
   )
 
   if right[0].precedes(left[0]) {
+    right[0].order_is_transitive(left[0], left[left.size - 1])
     if right.size > 1 { merging_from_the_back(left, right[1..]) }
   } else {
+    right[0].order_is_transitive(right[right.size - 1], left[0])
     if left.size > 1 { merging_from_the_back(left[1..], right) }
   }
 }
