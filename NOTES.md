@@ -6,7 +6,7 @@ None.
 ## Rules that must always hold
 A round is an ordinary one or an update, and each rule covers both.
 
-What these notes say about memory and time covers native builds: development, optimized and release. It doesn't cover JavaScript, where ticks allocate and any call may be paused, or Wasm. That's rule 7, the parts of 6, 8 and 11 on memory, and any limit on work that isn't counted in steps or ticks. Everything else holds in every build.
+What these notes say about memory and time covers native builds: development, optimized and release. That means rule 7, the parts of 6, 8 and 11 on memory, and any limit on work that isn't counted in steps or ticks. Those don't cover Wasm, or JavaScript, where ticks allocate and any call may be paused. Everything else holds in every build.
 
 1. No tick does more work than I allowed.
 2. No round takes more steps or ticks than it announced before it started.

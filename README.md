@@ -193,7 +193,7 @@ fn main() {
 If a record or a list holds the table, `take` that instead. A `return` or a failure that leaves the block before that line drops the table on its way out. So let the function that has a deadline borrow the table, with `edit`, and keep its owner outside.
 
 ## Which builds the promises cover
-**The promises about memory and time cover native builds: a development build, an optimized one and a release.** Those are that using or moving a table never allocates or makes memory grow, that a table has the size given above and is freed when you say, and that a call takes only the time of its steps and a fixed overhead. The measured times are for optimized code, and a development build is slower.
+**The promises about memory and time cover native builds: a development build, an optimized one and a release.** Those are that using or moving a table never allocates or makes memory grow, that a table has the size given above and keeps it until the moment that you choose, and that a call takes only the time of its steps and a fixed overhead. The measured times are for optimized code, and a development build is slower.
 
 **They don't cover JavaScript** (`--js` or `--lib js`). There ticks do allocate, so the garbage collector can pause any call, and it decides when a dropped table is freed. In Node, a round of a million rows set off five or six collections, and its longest tick took over 1 ms.
 
