@@ -1,12 +1,10 @@
 import ticksort { Limits, Progress, Work }
-import ./helpers { TestTable, finish_round, keys, new_table, put, run_round, slots }
+import ./helpers {
+  TestTable, finish_round, keys, new_table, put, put_rows, run_round, slots, tick_times,
+}
 
 const limits = Limits { slots: 100, waiting: 8, allowance: 10 }
 const ten_to_29: List<Size> = List.filled_by(20, at => Size(10 + at))
-
-fn tick_times(edit table: TestTable, count: Int) {
-  for _ in 0..count { expect table.tick() == :working }
-}
 
 // Each of these four goes on with the table that the one before it left.
 fn a_new_table_has_nothing_to_cancel(edit table: TestTable) {
@@ -123,4 +121,31 @@ test "a cancel can leave twice the limit waiting, and then changes are refused a
   expect keys(table) == [0, 1, 2, 3]
   run_round(edit table)
   expect keys(table) == [2, 3, 9, 9]
+}
+
+test "a cancel can raise the forecast for an update to that of an ordinary round" {
+  var table = new_table(limits)
+  put_rows(edit table, 100)
+  run_round(edit table)
+  put_rows(edit table, 100)
+  _ = table.start()
+  expect table.next_update() == Work { steps: 101, ticks: 11 }
+
+  ordinary = Work { steps: 800, ticks: 80 }
+  expect table.cancel() and table.next_update() == ordinary
+  expect table.start_update() == ordinary and not table.progress.is_update
+}
+
+test "after a cancel, an update counts a slot twice if it has changed and has a change waiting" {
+  var table = new_table(limits)
+  for slot, key in [30, 10, 20] { table.submit(put(slot, key)) }
+  run_round(edit table)
+  table.submit(put(0, 5))
+  _ = table.start()
+  table.submit(put(0, 15))
+  expect table.cancel()
+
+  expect table.start_update() == Work { steps: 14, ticks: 2 }
+  expect table.tick() == :finished and table.progress.used == Work { steps: 8, ticks: 1 }
+  expect slots(table) == [1, 0, 2] and keys(table) == [10, 15, 20]
 }

@@ -17,6 +17,11 @@ pub fn keys(table: TestTable) -> List<Int> { table.rows().map(row => row.key) }
 
 pub fn slots(table: TestTable) -> List<Size> { table.rows().map(row => row.slot) }
 
+// Ticks this many times, and expects the round to go on.
+pub fn tick_times(edit table: TestTable, count: Int) {
+  for _ in 0..count { expect table.tick() == :working }
+}
+
 // Ticks until the running round finishes, and returns how many ticks that took.
 pub fn finish_round(edit table: TestTable) -> Int {
   var ticks = 1

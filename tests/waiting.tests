@@ -132,3 +132,16 @@ test "with no waiting list no place is ever free, and a change that needn't wait
   expect table.free_places() == 0
   expect table.tick() == :finished and table.free_places() == 0 and keys(table) == [1]
 }
+
+test "a full list isn't blamed for a call that's refused for another reason" {
+  var table = new_table(Limits { slots: 2, waiting: 1, allowance: 1 })
+  _ = table.start()
+  table.submit(put(0, 1))
+  expect table.free_places() == 0
+  expect table.submit(put(2, 1)) fails refusal
+    and refusal == :no_such_slot
+    and "{refusal}" == "the change's slot isn't below Limits.slots"
+  expect table.start() fails refusal and "{refusal}" == "a round is already running"
+  expect table.start_update() fails refusal and "{refusal}" == "a round is already running"
+  expect table.waiting_count() == 1
+}
