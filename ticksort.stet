@@ -48,8 +48,9 @@ Refusal is Shown {
 pub unique type Table<K: Plain + Ordered + Key, V: Plain> {
   pub readonly limits: Limits,
   pub readonly progress: Progress,
-  // Whether a change has been accepted since the last round started, or that round was canceled.
-  has_new_changes: Bool,
+  // Whether another round has to start, because a change has been accepted since the last one
+  // started, or because that one was canceled.
+  needs_round: Bool,
   slots: Slots<K, V>,
   // This has room for `limits.waiting` twice over, so that many can wait behind a round's own.
   changes: ChangeList<K, V>,
@@ -83,8 +84,8 @@ pub unique type Table<K: Plain + Ordered + Key, V: Plain> {
   claim @published_size <= @published.size and is_ordered(@published[..@published_size])
 
   // If no round is running or due, readers see every change that was ever accepted.
-  claim @has_new_changes or @changes.waiting_count == 0
-  claim if not @has_new_changes and not @progress.is_running {
+  claim @needs_round or @changes.waiting_count == 0
+  claim if not @needs_round and not @progress.is_running {
     is_permutation(@published[..@published_size], rows_in(@slots.contents()))
   }
 
@@ -177,7 +178,7 @@ pub fn Table.new(limits: Limits, blank: Row<K, V>) -> Table<K, V> {
   Table {
     limits,
     progress: Progress {},
-    has_new_changes: false,
+    needs_round: false,
     slots: Slots.new(limits.slots, blank),
     // A list that reached the cap would run out of memory anyway.
     changes: ChangeList.new(limits.waiting.plus_capped(limits.waiting)),
@@ -222,7 +223,7 @@ pub fn Table.submit(edit self, change: Change<K, V>) fails Refusal {
 
   // It takes a place in the list only if it has to wait, and it makes a round due.
   claim if succeeds {
-    @waiting_count() == (old self).waiting_count() + Int(must_wait) and @has_new_changes
+    @waiting_count() == (old self).waiting_count() + Int(must_wait) and @needs_round
   }
 
   claim if succeeds { @free_places() == (old self).free_places() - Int(must_wait) }
@@ -257,7 +258,7 @@ pub fn Table.submit(edit self, change: Change<K, V>) fails Refusal {
     @slots.apply(change)
   }
 
-  @has_new_changes = true
+  @needs_round = true
 }
 
 // Whether no round is running, and there are changes that readers haven't seen, or the last round
@@ -266,7 +267,7 @@ pub fn Table.is_round_due(self) -> Bool {
   claim not (result and @progress.is_running)
   claim if not result and not @progress.is_running { is_permutation(@rows(), rows_in(@latest())) }
 
-  @has_new_changes and not @progress.is_running
+  @needs_round and not @progress.is_running
 }
 
 // The most that the next round can need, if no more changes come before it starts, and any running
@@ -334,7 +335,7 @@ pub fn Table.start(edit self) -> Work fails Refusal {
 
   // The round takes every change that has been accepted.
   claim if succeeds {
-    identical(@snapshot(), (old self).latest()) and @waiting_count() == 0 and not @has_new_changes
+    identical(@snapshot(), (old self).latest()) and @waiting_count() == 0 and not @needs_round
   }
 
   claim identical(@latest(), (old self).latest()) and identical(@rows(), (old self).rows())
@@ -350,12 +351,7 @@ pub fn Table.start(edit self) -> Work fails Refusal {
   claim never allocates
   claim never frees
 
-  if @progress.is_running { fail :round_is_running }
-  @progress = Progress { is_running: true, announced: @next_round() }
-  @changes.take_waiting()
-  @ordinary = Ordinary.new()
-  @has_new_changes = false
-  @progress.announced
+  @start_round(asks_for_update: false)
 }
 
 // Starts an update, unless that wouldn't announce fewer steps than an ordinary round. Then it
@@ -376,7 +372,7 @@ pub fn Table.start_update(edit self) -> Work fails Refusal {
 
   // The round takes every change that has been accepted.
   claim if succeeds {
-    identical(@snapshot(), (old self).latest()) and @waiting_count() == 0 and not @has_new_changes
+    identical(@snapshot(), (old self).latest()) and @waiting_count() == 0 and not @needs_round
   }
 
   claim identical(@latest(), (old self).latest()) and identical(@rows(), (old self).rows())
@@ -392,10 +388,20 @@ pub fn Table.start_update(edit self) -> Work fails Refusal {
   claim never allocates
   claim never frees
 
-  announced = @next_update()
-  ordinary = @start()
+  @start_round(asks_for_update: true)
+}
+
+// Chooses the kind of round, announces it, and gives it every accepted change.
+fn Table.start_round(edit self, asks_for_update: Bool) -> Work fails Refusal {
+  if @progress.is_running { fail :round_is_running }
+
+  ordinary = @next_round()
+  announced = if asks_for_update { @next_update() } else { ordinary }
   proof @update.can_begin(@slots, @sort, @published[..@published_size])
   @progress = Progress { is_running: true, announced, is_update: announced.steps < ordinary.steps }
+  @changes.take_waiting()
+  @ordinary = Ordinary.new()
+  @needs_round = false
   announced
 }
 
@@ -433,7 +439,7 @@ pub fn Table.cancel(edit self) -> Bool {
   @update = Update.new()
   @progress.is_running = false
   @progress.is_canceled = true
-  @has_new_changes = true
+  @needs_round = true
   true
 }
 
@@ -460,7 +466,7 @@ pub fn Table.tick(edit self) -> Status {
   }
 
   claim identical(@snapshot(), (old self).snapshot()) and identical(@latest(), (old self).latest())
-  claim @waiting_count() == (old self).waiting_count() and @has_new_changes == old @has_new_changes
+  claim @waiting_count() == (old self).waiting_count() and @needs_round == old @needs_round
   claim if result == :finished { @changed_slots().is_empty() }
 
   // The count is honest: each comparison, move and look at a slot has a step that pays for it.
