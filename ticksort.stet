@@ -54,7 +54,8 @@ pub unique type Table<K: Plain + Ordered + Key, V: Plain> {
   slots: Slots<K, V>,
   // This has room for `limits.waiting` twice over, so that many can wait behind a round's own.
   changes: ChangeList<K, V>,
-  // How far a round of each kind has got. `progress` says which kind is running.
+  // How far a round of each kind has got. `progress` says which kind is running, and one that isn't
+  // running is as new.
   ordinary: Ordinary,
   update: Update,
   sort: MergeSort<K, V>,
@@ -103,8 +104,10 @@ pub unique type Table<K: Plain + Ordered + Key, V: Plain> {
   claim @changes.capacity() == 2 * @limits.waiting and @changes.fits(@limits.slots)
 
   // The phases come in order: apply the changes, and then put the rows in order.
-  claim @changes.taken_count == 0 or (@progress.is_running and @ordinary.gathered == 0)
+  claim @changes.taken_count == 0 or @progress.is_running
   claim (@progress.is_running and @changes.taken_count == 0) or @sort.size == 0
+  claim (@progress.is_running and @changes.taken_count == 0 and not @progress.is_update)
+    or @ordinary.is_new()
   claim (@progress.is_running and @changes.taken_count == 0 and @progress.is_update)
     or @update.is_new()
   claim if @progress.is_running and not @progress.is_update { @ordinary.fits(@slots, @sort) }
@@ -152,11 +155,7 @@ pub spec fn Table.change_count(self) -> Int { @changes.waiting_count + @changed_
 spec fn Table.most_steps_left(self) -> Int {
   pending = @changes.taken_count
   if @progress.is_update {
-    // The one step more is for publishing.
-    if pending == 0 {
-      return @update.steps_left(@slots, @sort, @published_size) + 1
-    }
-
+    if pending == 0 { return @update.steps_left(@slots, @sort, @published_size) }
     changed = @slots.changed.size + pending
     return pending + @published_size + 3 * changed + steps_in_passes(1, changed) + 1
   }
@@ -400,7 +399,6 @@ fn Table.start_round(edit self, asks_for_update: Bool) -> Work fails Refusal {
   proof @update.can_begin(@slots, @sort, @published[..@published_size])
   @progress = Progress { is_running: true, announced, is_update: announced.steps < ordinary.steps }
   @changes.take_waiting()
-  @ordinary = Ordinary.new()
   @needs_round = false
   announced
 }
@@ -436,6 +434,7 @@ pub fn Table.cancel(edit self) -> Bool {
   proof changes.applying_in_parts(@slots.contents(), @changes.taken(), @changes.waiting())
   @changes.give_back()
   @sort.clear()
+  @ordinary = Ordinary.new()
   @update = Update.new()
   @progress.is_running = false
   @progress.is_canceled = true
@@ -495,42 +494,47 @@ pub fn Table.tick(edit self) -> Status {
 
   if not @progress.is_running { return :idle }
 
-  // Each phase either ends or uses up the allowance, so none begins before the one above has ended.
-  var steps = @changes.apply_to(edit @slots, @limits.allowance)
-  var is_finished = false
-  if @progress.is_update {
-    order = @published[..@published_size]
-    proof if old @changes.taken_count > 0 { @update.can_begin(@slots, @sort, order) }
-    proof more_rows_take_more_steps(
-      1,
-      @slots.changed.size + @changes.taken_count,
-      old @slots.changed.size + old @changes.taken_count,
-    )
+  // Applying the changes either ends or uses up the allowance, so no row is put in order before
+  // then.
+  applied = @changes.apply_to(edit @slots, @limits.allowance)
+  allowance = @limits.allowance - applied
+  order = @published[..@published_size]
 
-    steps += @update.advance(edit @slots, edit @sort, order, @limits.allowance - steps)
-
-    // Publishing takes a step, so that even an update with nothing to do takes one.
-    is_finished = steps < @limits.allowance
-    if is_finished {
-      @published_size = @update.unload(edit @sort, edit @published)
-      steps += 1
+  // The changes that were applied made no more work than the announcement allowed for.
+  proof if old @changes.taken_count > 0 {
+    spec pending = @changes.taken_count
+    if @progress.is_update {
+      @update.can_begin(@slots, @sort, order)
+      more_rows_take_more_steps(
+        1,
+        @slots.changed.size + pending,
+        old @slots.changed.size + old @changes.taken_count,
+      )
+    } else {
+      @ordinary.can_begin(@slots, @sort)
+      more_rows_take_more_steps(
+        1,
+        min(@slots.filled + pending, @limits.slots),
+        min(old @slots.filled + old @changes.taken_count, @limits.slots),
+      )
     }
-  } else {
-    proof if old @changes.taken_count > 0 { @ordinary.can_begin(@slots, @sort) }
-    proof more_rows_take_more_steps(
-      1,
-      min(@slots.filled + @changes.taken_count, @limits.slots),
-      min(old @slots.filled + old @changes.taken_count, @limits.slots),
-    )
-
-    steps += @ordinary.advance(edit @slots, edit @sort, @limits.allowance - steps)
-    is_finished = @ordinary.gathered == @limits.slots and @sort.is_done()
-    if is_finished { @published_size = @sort.unload(edit @published) }
   }
 
-  @progress.used.steps += steps
+  advance = if @progress.is_update {
+    @update.advance(edit @slots, edit @sort, order, allowance)
+  } else {
+    @ordinary.advance(edit @slots, edit @sort, allowance)
+  }
+
+  @progress.used.steps += applied + advance.steps
   @progress.used.ticks += 1
-  if not is_finished { return :working }
+  if not advance.is_finished { return :working }
+
+  @published_size = if @progress.is_update {
+    @update.unload(edit @sort, edit @published)
+  } else {
+    @ordinary.unload(edit @sort, edit @published)
+  }
 
   @slots.settle()
   @progress.is_running = false

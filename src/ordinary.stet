@@ -5,13 +5,16 @@ import ./row { Row, rows_in }
 import ./slot_set { SlotSet }
 import ./slots { Slots, gathered_slots_rise, gathering_in_parts }
 import ./sort { MergeSort, steps_in_passes }
+import ./work { Advance }
 
 pub type Ordinary {
   // How many slots have been copied into the sort.
-  pub readonly gathered: Size,
+  gathered: Size,
 }
 
 pub fn Ordinary.new() -> Ordinary { Ordinary { gathered: 0 } }
+
+pub spec fn Ordinary.is_new(self) -> Bool { @gathered == 0 }
 
 // The sort has the rows that have been gathered, and the rest of the gathering has a step for each
 // changed slot that hasn't been retired.
@@ -57,32 +60,34 @@ pub proof fn Ordinary.can_begin<K: Plain + Ordered + Key, V: Plain>(
   claim @steps_left(slots, sort) == slots.contents().size + steps_in_passes(1, slots.filled)
 }
 
-// Takes as many steps as are allowed and needed, and returns how many that was.
+// Takes as many steps as are allowed and needed.
 pub fn Ordinary.advance<K: Plain + Ordered + Key, V: Plain>(
   edit self,
   edit slots: Slots<K, V>,
   edit sort: MergeSort<K, V>,
   allowance: Size,
-) -> Size {
+) -> Advance {
   proved require @fits(slots, sort)
   spec steps_before = (old self).steps_left(old slots, old sort)
   claim @fits(slots, sort)
-  claim result == min(allowance, steps_before) and @steps_left(slots, sort) == steps_before - result
+  claim result.steps == min(allowance, steps_before)
+  claim @steps_left(slots, sort) == steps_before - result.steps
   claim identical(slots.settled_contents(), (old slots).settled_contents())
   claim identical(slots.contents(), (old slots).contents())
     and sort.capacity() == (old sort).capacity()
   claim if allowance == 0 { @gathered == old @gathered and sort.size == old sort.size }
 
   // Once no step is left, the new order is ready to unload.
-  claim (result == steps_before) == (@gathered == sort.capacity() and sort.has_no_pass_left())
-  claim if result == steps_before {
+  claim result.is_finished == (result.steps == steps_before)
+  claim result.is_finished == (@gathered == sort.capacity() and sort.has_no_pass_left())
+  claim if result.is_finished {
     is_permutation(sort.contents(), rows_in(slots.contents()))
       and slots.changed.retired_count == slots.changed.size
   }
 
-  claim Row.is_before.calls.size <= result and Row.move_to.calls.size <= result
-  claim SlotSet.retire.calls.size <= result and Slots.look_at.calls.size <= 1
-  claim every Slots.look_at(_, from, to) returned _ { to - from <= result }
+  claim Row.is_before.calls.size <= result.steps and Row.move_to.calls.size <= result.steps
+  claim SlotSet.retire.calls.size <= result.steps and Slots.look_at.calls.size <= 1
+  claim every Slots.look_at(_, from, to) returned _ { to - from <= result.steps }
 
   // The gathering either ends or uses up the allowance, so the sort can't begin before it has
   // ended.
@@ -98,5 +103,19 @@ pub fn Ordinary.advance<K: Plain + Ordered + Key, V: Plain>(
     slots.retire(steps)
   }
 
-  steps + sort.advance(allowance - steps)
+  steps += sort.advance(allowance - steps)
+  Advance { steps, is_finished: @gathered == slots.size() and sort.is_done() }
+}
+
+// Trades the new order for the old one's buffer without moving a row, and returns its size.
+pub fn Ordinary.unload<K: Plain + Ordered + Key, V: Plain>(
+  edit self,
+  edit sort: MergeSort<K, V>,
+  edit buffer: List<Row<K, V>>,
+) -> Size {
+  require sort.is_done()
+  proved require buffer.size == sort.capacity()
+
+  self = Ordinary.new()
+  sort.unload(edit buffer)
 }

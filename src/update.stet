@@ -1,5 +1,6 @@
 // What an update does once its changes have been applied. It gathers the rows of the changed slots,
-// sorts just those, splices them into the last finished order, and retires their marks.
+// sorts just those, splices them into the last finished order, and retires their marks. Its last
+// step is for publishing that order, so that even an update with nothing to do takes one.
 
 import ./changed_rows { picked_slots_differ, splicing_keeps_order, splicing_keeps_rows }
 import ./row { Row, is_ordered, rows_in }
@@ -7,6 +8,7 @@ import ./slot_set { SlotSet }
 import ./slots { Slots, picked }
 import ./sort { MergeSort, more_rows_take_more_steps, steps_in_passes }
 import ./splice { Splice }
+import ./work { Advance }
 
 pub type Update {
   // How many of the changed slots have been copied into the sort.
@@ -94,7 +96,7 @@ pub proof fn Update.can_begin<K: Plain + Ordered + Key, V: Plain>(
   claim @fits(slots, sort, order)
   claim if is_ordered(order) { @is_on_track(slots, sort, order) }
   claim @steps_left(slots, sort, order.size)
-    <= order.size + 3 * changed + steps_in_passes(1, changed)
+    <= order.size + 3 * changed + steps_in_passes(1, changed) + 1
 
   splicing_keeps_rows(slots, order)
   more_rows_take_more_steps(1, rows_in(slots.changed_contents()).size, changed)
@@ -108,47 +110,49 @@ pub spec fn Update.steps_left<K: Plain + Ordered + Key, V: Plain>(
 ) -> Int {
   opaque
 
-  if @is_spliced { return slots.changed.size - @retiring_steps }
+  after_splice = slots.changed.size + 1
+  if @is_spliced { return after_splice - @retiring_steps }
   fresh_size = rows_in(slots.changed_contents()).size
   ungathered = slots.changed.size - @gathered
   sorting = if ungathered > 0 { steps_in_passes(1, fresh_size) } else { sort.steps_left() }
-  ungathered + sorting + order_size + fresh_size - @splice.steps_taken() + slots.changed.size
+  ungathered + sorting + order_size + fresh_size - @splice.steps_taken() + after_splice
 }
 
-// Takes as many steps as are allowed and needed, and returns how many that was.
+// Takes as many steps as are allowed and needed.
 pub fn Update.advance<K: Plain + Ordered + Key, V: Plain>(
   edit self,
   edit slots: Slots<K, V>,
   edit sort: MergeSort<K, V>,
   order: [Row<K, V>],
   allowance: Size,
-) -> Size {
+) -> Advance {
   proved require @fits(slots, sort, order)
   spec was_on_track = (old self).is_on_track(old slots, old sort, order)
   spec steps_before = (old self).steps_left(old slots, old sort, order.size)
   claim @fits(slots, sort, order)
   claim if was_on_track { @is_on_track(slots, sort, order) }
-  claim result == min(allowance, steps_before)
-  claim @steps_left(slots, sort, order.size) == steps_before - result
+  claim result.steps == min(allowance, steps_before)
+  claim result.is_finished or @steps_left(slots, sort, order.size) == steps_before - result.steps
   claim identical(slots.settled_contents(), (old slots).settled_contents())
   claim identical(slots.contents(), (old slots).contents())
     and sort.capacity() == (old sort).capacity()
 
-  // If it leaves any of the allowance, the new order is ready to unload.
-  claim if result < allowance {
+  // Once no step is left, the new order is ready to unload.
+  claim result.is_finished == (result.steps == steps_before)
+  claim if result.is_finished {
     sort.has_no_pass_left()
       and @splice.size <= sort.capacity()
       and slots.changed.retired_count == slots.changed.size
   }
 
-  claim if result < allowance and was_on_track { @has_new_order(slots, sort) }
+  claim if result.is_finished and was_on_track { @has_new_order(slots, sort) }
   claim if allowance == 0 and (old self).is_new() {
     @is_new() and sort.size == old sort.size and identical(slots, old slots)
   }
 
-  claim Row.is_before.calls.size <= result and Row.move_to.calls.size <= result
+  claim Row.is_before.calls.size <= result.steps and Row.move_to.calls.size <= result.steps
   claim Slots.look_at_changed.calls.size + SlotSet.has.calls.size + SlotSet.retire.calls.size
-    <= result
+    <= result.steps
 
   var steps = 0
   if not @is_spliced {
@@ -157,14 +161,18 @@ pub fn Update.advance<K: Plain + Ordered + Key, V: Plain>(
       steps += @splice_rows(slots, edit sort, order, allowance - steps)
     }
 
-    if steps == allowance { return steps }
+    if steps == allowance { return Advance { steps, is_finished: false } }
     @is_spliced = true
   }
 
   count = min(allowance - steps, slots.changed.size - @retiring_steps)
   slots.retire(count)
   @retiring_steps += count
-  steps + count
+  steps += count
+
+  // If any of the allowance is left, every phase has ended, and there's a step for publishing.
+  is_finished = steps < allowance
+  Advance { steps: steps + Int(is_finished), is_finished }
 }
 
 // The same, for the gathering and the sort.
@@ -208,7 +216,7 @@ fn Update.splice_rows<K: Plain + Ordered + Key, V: Plain>(
   spec steps_before = (old self).steps_left(slots, old sort, order.size)
   claim not @is_spliced and @fits(slots, sort, order)
   claim if was_on_track { @is_on_track(slots, sort, order) }
-  claim result == min(allowance, steps_before - slots.changed.size)
+  claim result == min(allowance, steps_before - slots.changed.size - 1)
   claim @steps_left(slots, sort, order.size) == steps_before - result
   claim sort.has_no_pass_left() and @splice.size <= sort.capacity()
   claim if result < allowance and was_on_track { @has_new_order(slots, sort) }

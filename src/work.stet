@@ -45,6 +45,10 @@ pub fn Limits.update_work_for(self, rows: Size, changes: Size) -> Work {
   Work { steps, ticks: steps.ceil_div(@allowance) }
 }
 
+// What a round of either kind did with an allowance. If it's finished, its order is ready to
+// unload.
+pub data Advance { steps: Size, is_finished: Bool }
+
 // The state of the round that's running, or else of the last one.
 pub data Progress {
   is_running: Bool = false,
