@@ -139,10 +139,14 @@ pub spec fn Table.is_overfull(self) -> Bool {
   @changes.waiting_count > @limits.waiting or @changes.taken_count > @limits.waiting
 }
 
-// How many changes may wait. It's the limit, unless the running round's changes overfill the list.
-pub spec fn Table.waiting_room(self) -> Int {
+// How many changes may wait in all, counting those that already do. It's the limit, unless the
+// running round's changes overfill the list.
+pub spec fn Table.waiting_capacity(self) -> Int {
   min(@limits.waiting, 2 * @limits.waiting - @changes.taken_count)
 }
+
+// An older name for `waiting_capacity`, which importers' own claims may use.
+pub spec fn Table.waiting_room(self) -> Int { @waiting_capacity() }
 
 // Between rounds, the different slots that changes have reached since the last finished order.
 pub spec fn Table.changed_slots(self) -> [Size] {
@@ -197,7 +201,7 @@ pub fn Table.waiting_count(self) -> Size { @changes.waiting_count }
 
 // How many more changes can wait. A change that has to wait finds no room just when this is 0.
 pub fn Table.free_places(self) -> Size {
-  claim result == max(@waiting_room() - @waiting_count(), 0)
+  claim result == max(@waiting_capacity() - @waiting_count(), 0)
 
   // Only a cancel can leave more changes than the limit, whether waiting or taken by a round.
   extra = max(@changes.taken_count - @limits.waiting, 0)
@@ -247,10 +251,7 @@ pub fn Table.submit(edit self, change: Change<K, V>) fails Refusal {
 
   // A change mustn't reach the slots while a round reads them, or overtake one that's waiting.
   if @progress.is_running or @changes.waiting_count > 0 {
-    if @changes.waiting_count >= @limits.waiting or @changes.is_full() {
-      fail :waiting_list_is_full
-    }
-
+    if @free_places() == 0 { fail :waiting_list_is_full }
     proof changes.newest_change_is_last(@snapshot(), @changes.waiting(), change)
     @changes.push(change)
   } else {

@@ -91,8 +91,6 @@ pub fn ChangeList.new(capacity: Size) -> ChangeList<K, V> {
   ChangeList { changes, first: 0, taken_count: 0, waiting_count: 0 }
 }
 
-pub fn ChangeList.is_full(self) -> Bool { @taken_count + @waiting_count == @changes.size }
-
 // Where the change is that has this many older ones.
 fn ChangeList.place(self, older: Size) -> Size {
   require older <= @changes.size
@@ -102,7 +100,7 @@ fn ChangeList.place(self, older: Size) -> Size {
 }
 
 pub fn ChangeList.push(edit self, change: Change<K, V>) {
-  require not @is_full()
+  require @taken_count + @waiting_count < @changes.size
   claim identical(@waiting(), (old self).waiting() + [change])
   claim identical(@taken(), (old self).taken())
 
