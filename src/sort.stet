@@ -9,24 +9,25 @@ import ./slot_set { SlotSet }
 import ./splice { Splice }
 
 pub type MergeSort<K: Plain + Ordered + Key, V: Plain> {
-  // The first `size` rows are the input of the pass that's under way, and `merged` gets its output.
+  // The first `size` rows are the input of the pass that's under way, and `spare` gets its output.
+  // Once the sort is done, `splice` can write there.
   rows: List<Row<K, V>>,
-  merged: List<Row<K, V>>,
+  spare: List<Row<K, V>>,
   pub readonly size: Size,
   width: Size,
+  // No step uses this once the sort is done or empty, and `load` begins a new one.
   merge: Merge,
 }
-  claim @size <= @rows.size and @merged.size == @rows.size and @width >= 1
+  claim @size <= @rows.size and @spare.size == @rows.size and @width >= 1
   claim is_in_pass(@merge, @width, @size)
-  claim is_pass_on_track(@rows, @merged, @size, @width, @merge)
+  claim is_pass_on_track(@rows, @spare, @size, @width, @merge)
 
 pub spec fn MergeSort.contents(self) -> [Row<K, V>] { @rows[..@size] }
 
-// The second buffer, which the sort has no use for once it's done.
-pub spec fn MergeSort.spare(self) -> [Row<K, V>] {
+pub spec fn MergeSort.spare_contents(self) -> [Row<K, V>] {
   claim result.size == @capacity()
 
-  @merged
+  @spare
 }
 
 // This is `is_done` for a `proved require`, which mustn't call ordinary code.
@@ -106,7 +107,7 @@ pub fn MergeSort.new(capacity: Size, blank: Row<K, V>) -> MergeSort<K, V> {
 
   MergeSort {
     rows: resident_list(capacity, blank),
-    merged: resident_list(capacity, blank),
+    spare: resident_list(capacity, blank),
     size: 0,
     width: 1,
     merge: Merge.new(0, 1, 0, are_slots_rising: true),
@@ -160,24 +161,24 @@ pub fn MergeSort.advance(edit self, allowance: Size) -> Size {
   var steps = 0, merge = @merge
   while steps < allowance and @width < @size {
     invariant 0 <= steps <= allowance and @width >= 1 and is_in_pass(merge, @width, @size)
-    invariant @rows.size == old @rows.size and @merged.size == @rows.size
+    invariant @rows.size == old @rows.size and @spare.size == @rows.size
 
     // Each step brings the end one nearer, and pays for one move and at most one comparison.
     invariant steps + steps_from(merge, @width, @size) == (old self).steps_left()
     invariant Row.is_before.calls.size <= steps and Row.move_to.calls.size == steps
 
     // Each pass only reorders the rows, and the input isn't touched until the pass has ended.
-    invariant is_pass_on_track(@rows, @merged, @size, @width, merge)
+    invariant is_pass_on_track(@rows, @spare, @size, @width, merge)
     invariant is_permutation(@rows[..@size], (old self).contents())
     invariant if allowance == 0 { identical(@rows, old @rows) }
     decreases allowance - steps
 
-    steps += merge.advance(@rows, edit @merged, allowance - steps)
+    steps += merge.advance(@rows, edit @spare, allowance - steps)
     if merge.steps_left() > 0 { break }
 
     prove identical(
       after_pass(@rows[..@size], @width),
-      @merged[..merge.end] + after_pass(@rows[merge.end..@size], @width),
+      @spare[..merge.end] + after_pass(@rows[merge.end..@size], @width),
     )
     if merge.end < @size {
       proof runs.first_two_runs(@rows[merge.start..@size], @width, merge.are_slots_rising)
@@ -186,7 +187,7 @@ pub fn MergeSort.advance(edit self, allowance: Size) -> Size {
     } else {
       proof runs.a_pass_keeps_rows(@rows[..@size], @width)
       proof runs.a_pass_doubles_runs(@rows[..@size], @width, merge.are_slots_rising)
-      swap(edit @rows, edit @merged)
+      swap(edit @rows, edit @spare)
       @width = min(2 * @width, @size)
       proof runs.first_two_runs(@rows[..@size], @width, merge.are_slots_rising)
       merge = Merge.new(0, @width, @size, merge.are_slots_rising)
@@ -197,8 +198,8 @@ pub fn MergeSort.advance(edit self, allowance: Size) -> Size {
   steps
 }
 
-// Trades the sorted rows for a spare buffer without moving any, and returns how many there are. The
-// sort is then empty.
+// Trades the sorted rows for the caller's buffer without moving any, and returns how many there
+// are. The sort is then empty.
 pub fn MergeSort.unload(edit self, edit buffer: List<Row<K, V>>) -> Size {
   require @is_done(), buffer.size == @rows.size
   claim result == old @size and @size == 0
@@ -209,7 +210,6 @@ pub fn MergeSort.unload(edit self, edit buffer: List<Row<K, V>>) -> Size {
   claim identical(buffer, old @rows) and identical(@rows, old buffer)
 
   swap(edit @rows, edit buffer)
-  @merge = Merge.new(0, @width, 0, @merge.are_slots_rising)
   replace(edit @size, 0)
 }
 
@@ -217,7 +217,6 @@ pub fn MergeSort.unload(edit self, edit buffer: List<Row<K, V>>) -> Size {
 pub fn MergeSort.clear(edit self) {
   claim @size == 0 and @capacity() == (old self).capacity()
 
-  @merge = Merge.new(0, @width, 0, @merge.are_slots_rising)
   @size = 0
 }
 
@@ -232,16 +231,15 @@ pub fn MergeSort.splice(
   require @is_done()
   proved require splice.fits(order, changed.items(), @size, @capacity())
 
-  splice.advance(order, changed, @rows[..@size], edit @merged, allowance)
+  splice.advance(order, changed, @rows[..@size], edit @spare, allowance)
 }
 
 // Like `unload`, but trades the buffer that `splice` wrote to.
 pub fn MergeSort.unload_spliced(edit self, edit buffer: List<Row<K, V>>) {
   require @is_done(), buffer.size == @rows.size
-  claim identical(buffer, old @merged) and identical(@merged, old buffer)
+  claim identical(buffer, old @spare) and identical(@spare, old buffer)
   claim @size == 0 and @capacity() == (old self).capacity()
 
-  swap(edit @merged, edit buffer)
-  @merge = Merge.new(0, @width, 0, @merge.are_slots_rising)
+  swap(edit @spare, edit buffer)
   @size = 0
 }

@@ -69,7 +69,7 @@ pub spec fn Update.is_on_track<K: Plain + Ordered + Key, V: Plain>(
   if @is_spliced { return @has_new_order(slots, sort) }
   is_ordered(order)
     and (@splice.is_new()
-      or @splice.is_on_track(order, slots.changed.items(), sort.contents(), sort.spare()))
+      or @splice.is_on_track(order, slots.changed.items(), sort.contents(), sort.spare_contents()))
 }
 
 spec fn Update.has_new_order<K: Plain + Ordered + Key, V: Plain>(
@@ -78,8 +78,8 @@ spec fn Update.has_new_order<K: Plain + Ordered + Key, V: Plain>(
   sort: MergeSort<K, V>,
 ) -> Bool {
   @splice.size <= sort.capacity()
-    and is_ordered(sort.spare()[..@splice.size])
-    and is_permutation(sort.spare()[..@splice.size], rows_in(slots.contents()))
+    and is_ordered(sort.spare_contents()[..@splice.size])
+    and is_permutation(sort.spare_contents()[..@splice.size], rows_in(slots.contents()))
 }
 
 // An update that has taken no step is ready for any changes to the slots.
