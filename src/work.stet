@@ -21,9 +21,7 @@ pub fn Limits.worst_case(self) -> Work {
   claim result.steps == 2 * @waiting + @slots + sort.steps_in_passes(1, @slots)
   claim (result.ticks - 1) * @allowance < result.steps <= result.ticks * @allowance
 
-  // That many changes may not fit in a Size, so this can't call `work_for`.
-  steps = 2 * @waiting + @slots + sort.steps_to_sort(@slots)
-  Work { steps, ticks: steps.ceil_div(@allowance) }
+  @ordinary_work(rows: @slots, changes: 2 * @waiting)
 }
 
 // What a round needs to apply this many changes and sort this many rows, whatever their keys are.
@@ -31,8 +29,7 @@ pub fn Limits.work_for(self, rows: Size, changes: Size) -> Work {
   claim result.steps == changes + @slots + sort.steps_in_passes(1, rows)
   claim (result.ticks - 1) * @allowance < result.steps <= result.ticks * @allowance
 
-  steps = changes + @slots + sort.steps_to_sort(rows)
-  Work { steps, ticks: steps.ceil_div(@allowance) }
+  @ordinary_work(rows, changes)
 }
 
 // What an update announces for working this many changes into an order of this many rows. A table
@@ -41,7 +38,20 @@ pub fn Limits.update_work_for(self, rows: Size, changes: Size) -> Work {
   claim result.steps == 1 + rows + 4 * changes + sort.steps_in_passes(1, changes)
   claim (result.ticks - 1) * @allowance < result.steps <= result.ticks * @allowance
 
-  steps = 1 + rows + 4 * changes + sort.steps_to_sort(changes)
+  @work_of(1 + rows + 4 * changes + sort.steps_to_sort(changes))
+}
+
+// Twice the waiting limit may not fit in a Size.
+type ChangeCount = Int where 0 <= it <= 2 * Size.largest()
+
+fn Limits.ordinary_work(self, rows: Size, changes: ChangeCount) -> Work {
+  @work_of(changes + @slots + sort.steps_to_sort(rows))
+}
+
+// Every tick but the last takes the whole allowance.
+fn Limits.work_of(self, steps: Int) -> Work {
+  require steps >= 0
+
   Work { steps, ticks: steps.ceil_div(@allowance) }
 }
 
