@@ -110,9 +110,11 @@ pub unique type Table<K: Plain + Ordered + Key, V: Plain> {
     or @ordinary.is_new()
   claim (@progress.is_running and @changes.taken_count == 0 and @progress.is_update)
     or @update.is_new()
-  claim if @progress.is_running and not @progress.is_update { @ordinary.fits(@slots, @sort) }
+  claim if @progress.is_running and not @progress.is_update {
+    @ordinary.is_consistent(@slots, @sort)
+  }
   claim if @progress.is_running and @progress.is_update {
-    @update.fits(@slots, @sort, @published[..@published_size])
+    @update.is_consistent(@slots, @sort, @published[..@published_size])
   }
 
   claim if @progress.is_running and @progress.is_update {

@@ -18,7 +18,7 @@ pub spec fn Ordinary.is_new(self) -> Bool { @gathered == 0 }
 
 // The sort has the rows that have been gathered, and the rest of the gathering has a step for each
 // changed slot that hasn't been retired.
-pub spec fn Ordinary.fits<K: Plain + Ordered + Key, V: Plain>(
+pub spec fn Ordinary.is_consistent<K: Plain + Ordered + Key, V: Plain>(
   self,
   slots: Slots<K, V>,
   sort: MergeSort<K, V>,
@@ -56,7 +56,7 @@ pub proof fn Ordinary.can_begin<K: Plain + Ordered + Key, V: Plain>(
     sort.size == 0,
     sort.capacity() == slots.contents().size,
     sort.capacity() > 0
-  claim @fits(slots, sort)
+  claim @is_consistent(slots, sort)
   claim @steps_left(slots, sort) == slots.contents().size + steps_in_passes(1, slots.filled)
 }
 
@@ -67,9 +67,9 @@ pub fn Ordinary.advance<K: Plain + Ordered + Key, V: Plain>(
   edit sort: MergeSort<K, V>,
   allowance: Size,
 ) -> Advance {
-  proved require @fits(slots, sort)
+  proved require @is_consistent(slots, sort)
   spec steps_before = (old self).steps_left(old slots, old sort)
-  claim @fits(slots, sort)
+  claim @is_consistent(slots, sort)
   claim result.steps == min(allowance, steps_before)
   claim @steps_left(slots, sort) == steps_before - result.steps
   claim identical(slots.settled_contents(), (old slots).settled_contents())

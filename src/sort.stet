@@ -229,7 +229,7 @@ pub fn MergeSort.splice(
   allowance: Size,
 ) -> Size {
   require @is_done()
-  proved require splice.fits(order, changed.items(), @size, @capacity())
+  proved require splice.is_in_range(order, changed.items(), @size, @capacity())
 
   splice.advance(order, changed, @rows[..@size], edit @spare, allowance)
 }

@@ -41,7 +41,7 @@ pub spec fn Splice.is_new(self) -> Bool { @next_old == 0 and @next_fresh == 0 an
 pub spec fn Splice.steps_taken(self) -> Int { @next_old + @next_fresh }
 
 // The cursors are in range, and the whole result fits in a buffer of this size.
-pub spec fn Splice.fits<K: Plain + Ordered + Key, V: Plain>(
+pub spec fn Splice.is_in_range<K: Plain + Ordered + Key, V: Plain>(
   self,
   order: [Row<K, V>],
   changed: [Size],
@@ -82,10 +82,10 @@ pub fn Splice.advance<K: Plain + Ordered + Key, V: Plain>(
   edit to: [Row<K, V>],
   allowance: Size,
 ) -> Size {
-  proved require @fits(order, changed.items(), fresh.size, to.size)
+  proved require @is_in_range(order, changed.items(), fresh.size, to.size)
   spec was_on_track = (old self).is_on_track(order, changed.items(), fresh, old to)
   claim if was_on_track { @is_on_track(order, changed.items(), fresh, to) }
-  claim @fits(order, changed.items(), fresh.size, to.size)
+  claim @is_in_range(order, changed.items(), fresh.size, to.size)
   claim result == min(allowance, order.size + fresh.size - (old self).steps_taken())
   claim @steps_taken() == (old self).steps_taken() + result
   claim if was_on_track and result < allowance {
@@ -99,7 +99,7 @@ pub fn Splice.advance<K: Plain + Ordered + Key, V: Plain>(
   var next_old = @next_old, next_fresh = @next_fresh, size = @size
   for taken in 0..steps {
     invariant next_old + next_fresh == @steps_taken() + taken
-    invariant Splice { next_old, next_fresh, size }.fits(
+    invariant Splice { next_old, next_fresh, size }.is_in_range(
       order,
       changed.items(),
       fresh.size,

@@ -29,7 +29,7 @@ pub spec fn Update.is_new(self) -> Bool {
 
 // The phases come in order, and each has room for its output. This compares no keys, so that it can
 // be a `proved require`.
-pub spec fn Update.fits<K: Plain + Ordered + Key, V: Plain>(
+pub spec fn Update.is_consistent<K: Plain + Ordered + Key, V: Plain>(
   self,
   slots: Slots<K, V>,
   sort: MergeSort<K, V>,
@@ -46,7 +46,7 @@ pub spec fn Update.fits<K: Plain + Ordered + Key, V: Plain>(
 
   fresh = rows_in(slots.changed_contents())
   is_permutation(order, rows_in(slots.settled_contents()))
-    and @splice.fits(order, slots.changed.items(), fresh.size, sort.capacity())
+    and @splice.is_in_range(order, slots.changed.items(), fresh.size, sort.capacity())
     and @gathered <= slots.changed.size
     and @retiring_steps == 0
     and if @gathered < slots.changed.size {
@@ -93,7 +93,7 @@ pub proof fn Update.can_begin<K: Plain + Ordered + Key, V: Plain>(
   require is_permutation(order, rows_in(slots.settled_contents()))
 
   spec changed = slots.changed.size
-  claim @fits(slots, sort, order)
+  claim @is_consistent(slots, sort, order)
   claim if is_ordered(order) { @is_on_track(slots, sort, order) }
   claim @steps_left(slots, sort, order.size)
     <= order.size + 3 * changed + steps_in_passes(1, changed) + 1
@@ -126,10 +126,10 @@ pub fn Update.advance<K: Plain + Ordered + Key, V: Plain>(
   order: [Row<K, V>],
   allowance: Size,
 ) -> Advance {
-  proved require @fits(slots, sort, order)
+  proved require @is_consistent(slots, sort, order)
   spec was_on_track = (old self).is_on_track(old slots, old sort, order)
   spec steps_before = (old self).steps_left(old slots, old sort, order.size)
-  claim @fits(slots, sort, order)
+  claim @is_consistent(slots, sort, order)
   claim if was_on_track { @is_on_track(slots, sort, order) }
   claim result.steps == min(allowance, steps_before)
   claim result.is_finished or @steps_left(slots, sort, order.size) == steps_before - result.steps
@@ -175,7 +175,7 @@ pub fn Update.advance<K: Plain + Ordered + Key, V: Plain>(
   Advance { steps: steps + Int(is_finished), is_finished }
 }
 
-// The same, for the gathering and the sort.
+// Goes on gathering the changed slots' rows and sorting them, and returns how many steps it took.
 fn Update.sort_rows<K: Plain + Ordered + Key, V: Plain>(
   edit self,
   slots: Slots<K, V>,
@@ -183,8 +183,8 @@ fn Update.sort_rows<K: Plain + Ordered + Key, V: Plain>(
   order: [Row<K, V>],
   allowance: Size,
 ) -> Size {
-  proved require not @is_spliced and @fits(slots, sort, order)
-  claim not @is_spliced and @fits(slots, sort, order)
+  proved require not @is_spliced and @is_consistent(slots, sort, order)
+  claim not @is_spliced and @is_consistent(slots, sort, order)
   claim if (old self).is_on_track(slots, old sort, order) { @is_on_track(slots, sort, order) }
   claim result <= allowance
     and @steps_left(slots, sort, order.size)
@@ -202,7 +202,8 @@ fn Update.sort_rows<K: Plain + Ordered + Key, V: Plain>(
   if sort.is_done() { steps } else { steps + sort.advance(allowance - steps) }
 }
 
-// The same, for the splice.
+// Goes on splicing the sorted rows into the last finished order, and returns how many steps it
+// took.
 fn Update.splice_rows<K: Plain + Ordered + Key, V: Plain>(
   edit self,
   slots: Slots<K, V>,
@@ -210,11 +211,11 @@ fn Update.splice_rows<K: Plain + Ordered + Key, V: Plain>(
   order: [Row<K, V>],
   allowance: Size,
 ) -> Size {
-  proved require not @is_spliced and @fits(slots, sort, order)
+  proved require not @is_spliced and @is_consistent(slots, sort, order)
   proved require @gathered == slots.changed.size and sort.has_no_pass_left()
   spec was_on_track = (old self).is_on_track(slots, old sort, order)
   spec steps_before = (old self).steps_left(slots, old sort, order.size)
-  claim not @is_spliced and @fits(slots, sort, order)
+  claim not @is_spliced and @is_consistent(slots, sort, order)
   claim if was_on_track { @is_on_track(slots, sort, order) }
   claim result == min(allowance, steps_before - slots.changed.size - 1)
   claim @steps_left(slots, sort, order.size) == steps_before - result
