@@ -207,7 +207,8 @@ pub fn Table.free_places(self) -> Size {
 
   // Only a cancel can leave more changes than the limit, whether waiting or taken by a round.
   extra = max(@changes.taken_count - @limits.waiting, 0)
-  max(@limits.waiting - @changes.waiting_count - extra, 0)
+  places = @limits.waiting - extra
+  if @changes.waiting_count < places { places - @changes.waiting_count } else { 0 }
 }
 
 // Accepts a change, which readers will see when the next round to start has finished. Between
@@ -501,13 +502,12 @@ pub fn Table.tick(edit self) -> Status {
   // then.
   applied = @changes.apply_to(edit @slots, @limits.allowance)
   allowance = @limits.allowance - applied
-  order = @published[..@published_size]
 
   // The changes that were applied made no more work than the announcement allowed for.
   proof if old @changes.taken_count > 0 {
     spec pending = @changes.taken_count
     if @progress.is_update {
-      @update.can_begin(@slots, @sort, order)
+      @update.can_begin(@slots, @sort, @published[..@published_size])
       more_rows_take_more_steps(
         1,
         @slots.changed.size + pending,
@@ -524,7 +524,7 @@ pub fn Table.tick(edit self) -> Status {
   }
 
   advance = if @progress.is_update {
-    @update.advance(edit @slots, edit @sort, order, allowance)
+    @update.advance(edit @slots, edit @sort, @published[..@published_size], allowance)
   } else {
     @ordinary.advance(edit @slots, edit @sort, allowance)
   }

@@ -100,7 +100,7 @@ fn ChangeList.place(self, older: Size) -> Size {
 }
 
 pub fn ChangeList.push(edit self, change: Change<K, V>) {
-  require @taken_count + @waiting_count < @changes.size
+  proved require @taken_count + @waiting_count < @changes.size
   claim identical(@waiting(), (old self).waiting() + [change])
   claim identical(@taken(), (old self).taken())
 
