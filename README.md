@@ -3,6 +3,7 @@ A table that is sorted a little on each tick, for programs that can't give up th
 
 The promises about memory and time are for native builds, and [not for JavaScript or Wasm](#which-builds-the-promises-cover).
 
+## Getting started
 Add it to your project with `stet add PATH_TO_THIS_FOLDER flight/ticksort`, and then:
 
 ```stet
@@ -10,7 +11,7 @@ import flight/ticksort { Limits, Row, Table }
 
 fn main() {
   limits = Limits { slots: 100, waiting: 8, allowance: 50 }
-  Console.print("no round takes over {limits.worst_case().ticks} ticks")  // 17
+  Console.print("no round takes over {limits.worst_case().ticks} ticks")
 
   // This is the only call that takes memory. The blank row just fills what's unused.
   var table = Table.new(limits, blank: Row { slot: 0, key: 0, value: ' ' })
@@ -18,10 +19,15 @@ fn main() {
   table.submit(:put(Row { slot: 1, key: 10, value: 'a' }))
 
   for _frame in 0..10 {
-    if table.is_round_due() { Console.print("this one takes up to {table.start().ticks}") }  // 3
-    if table.tick() == :finished { Console.print("{table.rows().map(row => row.key)}") }  // [10, 30]
+    if table.is_round_due() { Console.print("this one takes up to {table.start().ticks}") }
+    if table.tick() == :finished { Console.print("{table.rows().map(row => row.key)}") }
   }
 }
+```
+```text
+no round takes over 17 ticks
+this one takes up to 3
+[10, 30]
 ```
 
 demo/main.stet is a longer example, in which changes arrive during a round, and one is refused and offered again.
@@ -92,8 +98,11 @@ fn main() {
 
   craft.table.submit(:remove(0))
   for _ in 0..craft.table.start().ticks { _ = craft.table.tick() }
-  Console.print("{saved.size} saved, {craft.table.rows().size} left")  // 1 saved, 0 left
+  Console.print("{saved.size} saved, {craft.table.rows().size} left")
 }
+```
+```text
+1 saved, 0 left
 ```
 
 ## Updates
@@ -135,6 +144,10 @@ fn main() {
     }
   }
 }
+```
+```text
+a list of 11, and seen within 41 ticks
+a list of 21, and seen within 41 ticks
 ```
 
 | A change arrives | An update's steps | Its ticks | The waiting list that's needed | The longest that a change goes unseen |
@@ -182,12 +195,17 @@ fn main() {
   var table = Table.new(limits, blank: Row { slot: 0, key: 0, value: 0 })
   _ = table.start()
   was_running = table.cancel()  // This is quick, since it isn't the table's last use.
-  Console.print("canceled: {was_running}")  // canceled: true
+  Console.print("canceled: {was_running}")
 
   Console.print("the urgent work is done")
   _ = take table  // This drops it. Without `take`, the line wouldn't put off the drop.
   Console.print("dropped")
 }
+```
+```text
+canceled: true
+the urgent work is done
+dropped
 ```
 
 If a record or a list holds the table, `take` that instead. A `return` or a failure that leaves the block before that line drops the table on its way out. So let the function that has a deadline borrow the table, with `edit`, and keep its owner outside.
@@ -227,7 +245,7 @@ The proofs cover tables of every size, but they have two limits:
 The package checks none of these rules at run time. Your own code may check that a number that it puts in a `Limits` or a slot is in range, and panic if it isn't.
 
 ## What's only tested
-- That a call does no work but its steps and a fixed overhead. test/cost.py counts all that each call does, with `stet eval --cost`, at every tick of small tables and at each change of phase in one of 8,193 slots. It uses wide rows to catch a single copy or comparison too many, and allows a change two copies, since a put to an empty slot copies the blank there first. It does so for both kinds of round, tries `cancel` at each of those points, and also counts every call after a cancel. It counts unoptimized code, and needs Python 3. It also fails if a new public call is missing from it, proved.stet or test/importer.sh.
+- That a call does no work but its steps and a fixed overhead. test/cost.py counts all that each call does, with `stet eval --cost`, at every tick of small tables and at each change of phase in one of 8,193 slots. It uses wide rows to catch a single copy or comparison too many, and allows a change two copies, since a put to an empty slot copies the blank there first. It does so for both kinds of round, tries `cancel` at each of those points, and also counts every call after a cancel. It counts unoptimized code, and needs Python 3. It also fails if a new public call is missing from it, proved.stet or test/strictest_caller.py.
 - That an ordinary round takes no fewer steps than its formula says, so that the worst case is really reached.
 - That an update takes just the steps given above, whatever the keys are.
 - The queue's figures. tests/updates.tests runs it for 20,000 frames at each rate.
@@ -235,7 +253,7 @@ The package checks none of these rules at run time. Your own code may check that
 - That `_ = take table` puts off the drop until that line. Stet's rules would let a build free the table sooner, so tests/memory/late_drop.stet is measured in an optimized build and in a release.
 - That the blank row changes no figure that a later call gives.
 - That a table can't be copied. The compiler enforces that for every program, since `Table` is a `unique type`. test/copying.py fails if it stops doing so, for any of five ways to copy and ten kinds of holder.
-- That another project can add the package and be released. test/importer.sh releases the first example, and a program with types of its own under `must not panic` and `must terminate`. It also runs the other three examples and tests/moves.tests there, and follows the two steps that confirm that the loop ends. test/key_types.sh releases one with six kinds of nested key.
+- That another project can add the package and be released. test/readme.py runs the examples, test/strictest_caller.py releases a program under `must not panic` and `must terminate`, and test/key_types.py releases one with six kinds of nested key.
 - That JavaScript and Wasm builds give the same answers. The proofs are about the source, so test/other_builds.sh compares both with the model. It needs Node.
 - The package as a whole is also compared with a plain model (tests/model.tests), and run on a million rows (test/million_rows.stet).
 

@@ -26,7 +26,7 @@ pub spec fn ChangeList.waiting(self) -> [Change<K, V>] {
 spec fn ChangeList.unrolled(self) -> [Change<K, V>] { @changes[@first..] + @changes[..@first] }
 
 // A `proved require` uses this, so it mustn't call ordinary code such as `Change.slot`.
-// test/importer.sh checks that.
+// test/strictest_caller.py checks that.
 pub spec fn ChangeList.fits(self, slot_count: Int) -> Bool {
   every change in @changes { change.fits(slot_count) }
 }

@@ -1,7 +1,7 @@
 // What merging means, stated without cursors or pauses. Only proofs use this module.
 //
 // `prepending_keeps_order` and `order_is_transitive` are only needed for an importer's keys that
-// have arrays in them, so don't prune their steps. test/key_types.sh checks that those are proved.
+// have arrays in them, so don't prune their steps. test/key_types.py checks that those are proved.
 
 import ./row { Row, is_ordered }
 

@@ -6,12 +6,9 @@ project that adds the package, since what the compiler can see of a blank decide
 are written. Each case gets a new process.
 """
 
-import os
-import shutil
-import subprocess
 import sys
-import tempfile
-from pathlib import Path
+
+from importer import as_importer, new_project, skip_unless_memory_can_be_measured
 
 BLOCK = "[0; 300_000]"
 
@@ -82,35 +79,25 @@ def program(is_blank_full):
     return code + "\nfn main() {\n  match Env.args() {\n" + arms + "  }\n}\n"
 
 
-def failures(app, title, code, cases):
+def failures(project, title, code, cases):
     """Builds the program in each way, and returns how many of its runs fail."""
-    (app / "src/main.stet").write_text(code)
-    subprocess.run(["stet", "needs", "src/main.stet", "--fix"], cwd=app, check=True)
+    project.write_measuring_main(code)
     count = 0
-    for build in ("build --dev -o out/main", "build -o out/main", "release"):
-        subprocess.run(["stet", *build.split()], cwd=app, check=True)
-        for arguments in cases:
-            if subprocess.run([app / "out/main", *arguments]).returncode != 0:
-                print(f"failed: {title}", *arguments, f"after `stet {build}`", flush=True)
+    for build in ("stet build --dev -o out/main", "stet build -o out/main", "stet release"):
+        project.run(build)
+        for case in cases:
+            ended = project.attempt(f"out/main {case}")
+            if ended.returncode != 0:
+                print(f"failed: {title} {case} after `{build}`\n{ended.stderr}", flush=True)
                 count += 1
     return count
 
 
-if not Path("/proc/self/smaps_rollup").exists():
-    Path(os.environ["SKIP_FILE"]).write_text("measuring resident memory needs Linux")
-    sys.exit()
-
-with tempfile.TemporaryDirectory() as folder:
-    app = Path(folder) / "app"
-    subprocess.run(["stet", "new", app, "tool", "empty"], check=True)
-    subprocess.run(["stet", "add", Path.cwd(), "flight/ticksort"], cwd=app, check=True)
-    (app / "src/main.tests").unlink(missing_ok=True)
-    shutil.copy("tests/memory/measure.stet", app / "src")
-
-    kinds = [[name] for name in KINDS]
-    sample = Path("tests/memory/empty_blank.stet").read_text()
-    count = failures(app, "an empty blank,", program(is_blank_full=False), kinds)
-    count += failures(app, "a full blank,", program(is_blank_full=True), kinds)
-    count += failures(app, "empty_blank.stet", sample.replace(" ticksort", " flight/ticksort"), [[]])
+skip_unless_memory_can_be_measured()
+with new_project() as project:
+    sample = as_importer("tests/memory/empty_blank.stet")
+    count = failures(project, "an empty blank,", program(is_blank_full=False), KINDS)
+    count += failures(project, "a full blank,", program(is_blank_full=True), KINDS)
+    count += failures(project, "empty_blank.stet", sample, [""])
     if count > 0:
         sys.exit(f"failed: {count} runs")

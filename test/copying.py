@@ -3,10 +3,9 @@
 
 import itertools
 import re
-import subprocess
 import sys
-import tempfile
-from pathlib import Path
+
+from importer import new_project
 
 # What stet reports where it would have had to copy. Any other error is a slip in this file.
 COPY_ERRORS = {"use-after-move", "borrow-conflict", "move-borrowed", "take-needed", "unmet-trait"}
@@ -82,14 +81,14 @@ def copies_of(types):
     ]
 
 
-def check(app, code):
+def check(project, code):
     """Returns how `stet check` ends for a program with this code."""
-    (app / "src/main.stet").write_text(DECLARATIONS + code)
-    return subprocess.run(["stet", "check"], cwd=app, text=True, capture_output=True)
+    project.write_main(DECLARATIONS + code)
+    return project.attempt("stet check")
 
 
-def is_refused(app, code):
-    checked = check(app, code)
+def is_refused(project, code):
+    checked = check(project, code)
     errors = set(re.findall(r": error: ([a-z-]+):", checked.stderr))
     if checked.returncode == 1 and errors and errors <= COPY_ERRORS:
         return True
@@ -97,19 +96,15 @@ def is_refused(app, code):
     return False
 
 
-with tempfile.TemporaryDirectory() as folder:
-    app = Path(folder) / "app"
-    subprocess.run(["stet", "new", app, "tool", "empty"], check=True)
-    subprocess.run(["stet", "add", Path.cwd(), "flight/ticksort"], cwd=app, check=True)
-
+with new_project() as project:
     # The same code compiles for the package's other types, so only the table can be at fault.
     empty_main = function("main()", [])
-    checked = check(app, "".join(copies_of(ORDINARY)) + empty_main)
+    checked = check(project, "".join(copies_of(ORDINARY)) + empty_main)
     if checked.returncode != 0:
         sys.exit(f"failed: only a table should refuse to be copied\n{checked.stderr}")
 
     programs = [function("main()", MAKE_TABLE + slip) for slip in SLIPS]
     programs += [code + empty_main for code in copies_of(TABLES)]
-    refused = sum(is_refused(app, program) for program in programs)
+    refused = sum(is_refused(project, program) for program in programs)
     if refused < len(programs):
         sys.exit(f"failed: only {refused} of {len(programs)} copies were refused")

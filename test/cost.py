@@ -73,7 +73,7 @@ def check_no_call_is_left_out():
     pattern = r"^pub (?:inline )?fn (?:(?:Table|Limits|Work|Progress|Change|Status|Refusal)\.|(?=[a-z]))"
     sources = [Path(name).read_text() for name in ("ticksort.stet", "src/work.stet", "src/slots.stet")]
     for name in re.findall(pattern + r"(\w+)", "".join(sources), re.MULTILINE):
-        for file in ("tests/cost.tests", "proved.stet", "test/importer.sh"):
+        for file in ("tests/cost.tests", "proved.stet", "test/strictest_caller.py"):
             if name != "new" and f"{name}(" not in Path(file).read_text():
                 sys.exit(f"failed: `{name}` is public, so {file} should call it")
 

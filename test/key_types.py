@@ -1,19 +1,12 @@
-#!/bin/sh
-# Checks that another project can be released with each shape of key that README.md allows.
-#
-# A release proves the sort again for its own keys, and that's harder for some than for others.
+#!/usr/bin/env python3
+"""Checks that another project can be released with each shape of key that README.md allows.
 
-set -eu
-package=$PWD
-folder=$(mktemp -d)
-trap 'rm -rf "$folder"' EXIT
+A release proves the sort again for its own keys, and that's harder for some than for others.
+"""
 
-stet new "$folder/app" tool empty
-cd "$folder/app"
-rm -f src/main.tests
-stet add "$package" flight/ticksort
+from importer import new_project
 
-cat > src/main.stet <<'END'
+PROGRAM = """\
 import flight/ticksort { Limits, Row, Table }
 
 data Ticket { code: [Int; 3], day: i16 }
@@ -38,7 +31,9 @@ fn main() {
   sort_with([ticket; 2])
   sort_with((['a'; 2], (true, [u64(0); 2]), ticket))
 }
-END
+"""
 
-stet release
-out/main
+with new_project() as project:
+    project.write_main(PROGRAM)
+    project.run("stet release")
+    project.run("out/main")
