@@ -95,9 +95,9 @@ def failures(project, title, code, cases):
 
 skip_unless_memory_can_be_measured()
 with new_project() as project:
-    sample = as_importer("tests/memory/empty_blank.stet")
+    sample = as_importer("tests/memory/huge_rows.stet")
     count = failures(project, "an empty blank,", program(is_blank_full=False), KINDS)
     count += failures(project, "a full blank,", program(is_blank_full=True), KINDS)
-    count += failures(project, "empty_blank.stet", sample, [""])
+    count += failures(project, "huge_rows.stet", sample, ["full_blank", "empty_blank"])
     if count > 0:
         sys.exit(f"failed: {count} runs")

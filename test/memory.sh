@@ -24,15 +24,14 @@ for seed in $(seq 1 200); do
 done
 
 stet build tests/memory/huge_rows.stet -o tmp/memory_huge_rows || exit 1
-check tmp/memory_huge_rows
+for name in full_blank empty_blank; do
+  check tmp/memory_huge_rows $name
 
-stet build tests/memory/empty_blank.stet -o tmp/memory_empty_blank || exit 1
-check tmp/memory_empty_blank
+  # A development build lays out its stack differently.
+  check stet run tests/memory/huge_rows.stet -- $name
+done
 
 stet build tests/memory/late_drop.stet -o tmp/memory_late_drop || exit 1
 check tmp/memory_late_drop
-
-# A development build lays out its stack differently.
-check stet run tests/memory/huge_rows.stet
 
 exit $status
