@@ -1,3 +1,5 @@
+// Canceling a round, and the round that follows.
+
 import ticksort { Limits, Progress, Work }
 import ./helpers {
   TestTable, finish_round, keys, new_table, put, put_rows, run_round, slots, tick_times,
@@ -64,7 +66,7 @@ test "one table goes through cancels of both kinds of round" {
 
 test "a round can be canceled after any number of steps" {
   var table = new_table(Limits { ..limits, slots: 8, allowance: 1 })
-  for slot in 0..8 { table.submit(put(slot, 8 - slot)) }
+  put_rows(edit table, 8)
   for ticks in 0..32 {
     expect table.start() == Work { steps: 32, ticks: 32 }
     tick_times(edit table, ticks)
@@ -95,32 +97,6 @@ test "wherever a round is canceled, a round of either kind then shows all of its
   start_either_kind(edit table, is_update: each(false, true))
   _ = finish_round(edit table)
   expect slots(table) == [0, 49, 2] and keys(table) == [5, 15, 20]
-}
-
-test "a cancel can leave twice the limit waiting, and then changes are refused and not lost" {
-  small = Limits { slots: 4, waiting: 2, allowance: 1 }
-  var table = new_table(small)
-  for first in [0, 2] {
-    _ = table.start()
-    for slot in first..first + 2 { table.submit(put(slot, slot)) }
-    expect table.cancel()
-    expect table.submit(put(0, 9)) fails :waiting_list_is_full
-  }
-
-  expect table.waiting_count() == 4
-  expect table.start() == small.work_for(rows: 4, changes: 4) and table.waiting_count() == 0
-
-  // The list gets its room back as the round applies the extra changes.
-  for slot in 0..2 {
-    expect table.submit(put(slot, 9)) fails :waiting_list_is_full
-    tick_times(edit table, 1)
-    table.submit(put(slot, 9))
-  }
-
-  _ = finish_round(edit table)
-  expect keys(table) == [0, 1, 2, 3]
-  run_round(edit table)
-  expect keys(table) == [2, 3, 9, 9]
 }
 
 test "a cancel can raise the forecast for an update to that of an ordinary round" {

@@ -1,3 +1,5 @@
+// Moving and dropping a table.
+
 import ticksort { Limits, Work }
 import ./helpers { TestTable, finish_round, keys, new_table, put, run_round }
 

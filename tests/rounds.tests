@@ -1,3 +1,5 @@
+// Ordinary rounds: when one is due, and what readers see.
+
 import ticksort { Limits, Row, Table }
 import ./helpers { finish_round, keys, new_table, put, run_round }
 
@@ -89,4 +91,18 @@ test "a row that equals the blank is seen once it's put, and not before" {
   table.submit(:put(zeros))
   run_round(edit table)
   expect table.progress.used.steps == 1 and table.rows() == [zeros]
+}
+
+test "a round is due when there are changes that no round has taken" {
+  var table = new_table(Limits { slots: 2, waiting: 1, allowance: 1 })
+  expect not table.is_round_due()
+  table.submit(put(0, 1))
+  expect table.is_round_due()
+  _ = table.start()
+  table.submit(put(1, 2))
+  expect not table.is_round_due()
+  _ = finish_round(edit table)
+  expect table.is_round_due()
+  run_round(edit table)
+  expect not table.is_round_due()
 }

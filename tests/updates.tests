@@ -1,6 +1,8 @@
+// Updates: what they announce, and the orders that they give.
+
 import random
 import ticksort { Limits, Row, Work }
-import ./helpers { TestTable, finish_round, keys, new_table, put, run_round, slots }
+import ./helpers { TestTable, finish_round, keys, new_table, put, put_rows, run_round, slots }
 
 const limits = Limits { slots: 100, waiting: 8, allowance: 10 }
 
@@ -77,11 +79,11 @@ test "one table goes through updates of every kind" {
 
 test "an ordinary round starts instead, unless an update would announce fewer steps" {
   var table = new_table(limits)
-  for slot in 0..100 { table.submit(put(slot, -slot)) }
+  put_rows(edit table, 100)
   ask_and_finish(edit table, steps: 800, ticks: 80, is_update: false)
   for slot in 0..64 { table.submit(put(slot, slot)) }
   ask_and_finish(edit table, steps: 741, ticks: 75)
-  for slot in 0..65 { table.submit(put(slot, -slot)) }
+  put_rows(edit table, 65)
   ask_and_finish(edit table, steps: 800, ticks: 80, is_update: false)
 
   var one_slot = new_table(Limits { ..limits, slots: 1 })
@@ -122,7 +124,7 @@ fn is_seen(table: TestTable, row: Row<Int, Int>) -> Bool {
 
 test "an update after an ordinary round counts only the changes since that started" {
   var table = new_table(limits)
-  for slot in 0..5 { table.submit(put(slot, -slot)) }
+  put_rows(edit table, 5)
   _ = table.start()
   table.submit(put(0, -9))
   _ = finish_round(edit table)

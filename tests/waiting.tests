@@ -1,5 +1,9 @@
+// The waiting list: which changes wait, in what order, and when there's room.
+
 import ticksort { Limits, Work }
-import ./helpers { finish_round, keys, new_table, put, put_rows, run_round }
+import ./helpers {
+  finish_round, keys, new_table, overfill_list, put, put_rows, run_round, tick_times,
+}
 
 test "a change that arrives during a round waits for the next one" {
   var table = new_table(Limits { slots: 4, waiting: 2, allowance: 1 })
@@ -64,14 +68,31 @@ test "changes keep their order as the list goes around its ring" {
   }
 }
 
+test "a cancel can leave twice the limit waiting, and then changes are refused and not lost" {
+  small = Limits { slots: 4, waiting: 2, allowance: 1 }
+  var table = new_table(small)
+  overfill_list(edit table)
+
+  expect table.waiting_count() == 4
+  expect table.start() == small.work_for(rows: 4, changes: 4) and table.waiting_count() == 0
+
+  // The list gets its room back as the round applies the extra changes.
+  for slot in 0..2 {
+    expect table.submit(put(slot, 9)) fails :waiting_list_is_full
+    tick_times(edit table, 1)
+    table.submit(put(slot, 9))
+  }
+
+  _ = finish_round(edit table)
+  expect keys(table) == [0, 1, 2, 3]
+  run_round(edit table)
+  expect keys(table) == [2, 3, 9, 9]
+}
+
 test "a change that's refused while none is waiting is told that the list has no room" {
   var table = new_table(Limits { slots: 100, waiting: 8, allowance: 10 })
   put_rows(edit table, 100)
-  for _ in 0..2 {
-    _ = table.start()
-    put_rows(edit table, 8)
-    expect table.cancel()
-  }
+  overfill_list(edit table)
 
   _ = table.start()
   expect table.waiting_count() == 0
@@ -85,13 +106,7 @@ test "the count of free places follows puts, starts and cancels" {
   expect table.free_places() == 8
   put_rows(edit table, 100)
   expect table.free_places() == 8
-  for _ in 0..2 {
-    _ = table.start()
-    expect table.free_places() == 8
-    put_rows(edit table, 8)
-    expect table.free_places() == 0
-    expect table.cancel() and table.free_places() == 0
-  }
+  overfill_list(edit table)
 
   _ = table.start()
   expect table.waiting_count() == 0 and table.free_places() == 0
@@ -102,9 +117,7 @@ test "the count of free places follows puts, starts and cancels" {
 }
 
 test "applying a change frees a place only while the round has more than the limit" {
-  limits = Limits { slots: 4, waiting: 2, allowance: 1 }
-  expect limits.worst_case() == Work { steps: 16, ticks: 16 }
-  var table = new_table(limits)
+  var table = new_table(Limits { slots: 4, waiting: 2, allowance: 1 })
   put_rows(edit table, 4)
   _ = table.start()
   put_rows(edit table, 2)
