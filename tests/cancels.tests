@@ -8,13 +8,22 @@ import ./helpers {
 const limits = Limits { slots: 100, waiting: 8, allowance: 10 }
 const ten_to_29: List<Size> = List.filled_by(20, at => Size(10 + at))
 
-// Each of these four goes on with the table that the one before it left.
-fn a_new_table_has_nothing_to_cancel(edit table: TestTable) {
+// Readers see slots 1, 2 and 0, with keys 10, 20 and 30.
+fn three_sorted_rows() -> TestTable {
+  var table = new_table(limits)
+  for slot, key in [30, 10, 20] { table.submit(put(slot, key)) }
+  run_round(edit table)
+  table
+}
+
+test "a new table has nothing to cancel" {
+  var table = new_table(limits)
   expect not table.cancel()
   expect not table.is_round_due() and not table.progress.is_canceled
 }
 
-fn progress_keeps_its_figures(edit table: TestTable) {
+test "progress keeps a canceled round's figures until the next one starts" {
+  var table = new_table(limits)
   for slot, key in [30, 10, 20] { table.submit(put(slot, key)) }
   announced = Work { steps: 106, ticks: 11 }
   expect table.start() == announced
@@ -31,7 +40,8 @@ fn progress_keeps_its_figures(edit table: TestTable) {
   expect not table.cancel() and table.progress.percent() == 100 and not table.progress.is_canceled
 }
 
-fn a_new_plan_does_not_wait(edit table: TestTable) {
+test "after a cancel with nothing waiting, new changes don't wait" {
+  var table = three_sorted_rows()
   _ = table.start()
   tick_times(edit table, 10)
   expect table.cancel() and table.progress.percent() == 94 and table.is_round_due()
@@ -42,7 +52,11 @@ fn a_new_plan_does_not_wait(edit table: TestTable) {
   expect slots(table) == [1, 2, 0] + ten_to_29
 }
 
-fn waiting_changes_go_on_waiting(edit table: TestTable) {
+test "waiting changes go on waiting after a cancel, and new ones join them" {
+  var table = three_sorted_rows()
+  for slot in ten_to_29 { table.submit(put(slot, 100)) }
+  run_round(edit table)
+
   expect table.start_update() == Work { steps: 24, ticks: 3 }
   tick_times(edit table, 1)
   table.submit(put(7, 5))
@@ -54,14 +68,6 @@ fn waiting_changes_go_on_waiting(edit table: TestTable) {
   expect table.start_update() == Work { steps: 34, ticks: 4 }
   _ = finish_round(edit table)
   expect slots(table) == [7, 2, 0] + ten_to_29
-}
-
-test "one table goes through cancels of both kinds of round" {
-  var table = new_table(limits)
-  a_new_table_has_nothing_to_cancel(edit table)
-  progress_keeps_its_figures(edit table)
-  a_new_plan_does_not_wait(edit table)
-  waiting_changes_go_on_waiting(edit table)
 }
 
 test "a round can be canceled after any number of steps" {
@@ -113,9 +119,7 @@ test "a cancel can raise the forecast for an update to that of an ordinary round
 }
 
 test "after a cancel, an update counts a slot twice if it has changed and has a change waiting" {
-  var table = new_table(limits)
-  for slot, key in [30, 10, 20] { table.submit(put(slot, key)) }
-  run_round(edit table)
+  var table = three_sorted_rows()
   table.submit(put(0, 5))
   _ = table.start()
   table.submit(put(0, 15))

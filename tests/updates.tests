@@ -1,7 +1,7 @@
 // Updates: what they announce, and the orders that they give.
 
 import random
-import ticksort { Limits, Row, Work }
+import ticksort { Change, Limits, Row, Work }
 import ./helpers { TestTable, finish_round, keys, new_table, put, put_rows, run_round, slots }
 
 const limits = Limits { slots: 100, waiting: 8, allowance: 10 }
@@ -19,8 +19,17 @@ fn ask_and_finish(edit table: TestTable, steps: Int, ticks: Int, is_update: Bool
   expect table.progress.is_update == is_update
 }
 
-// Each of these five goes on with the table that the one before it left.
-fn first_rounds_are_updates(edit table: TestTable) {
+// A table whose first update has worked in these changes.
+fn updated_table(changes: [Change<Int, Int>]) -> TestTable {
+  var table = new_table(limits)
+  for change in changes { table.submit(change) }
+  _ = table.start_update()
+  _ = finish_round(edit table)
+  table
+}
+
+test "a table's first rounds can be updates" {
+  var table = new_table(limits)
   ask(edit table, steps: 1, ticks: 1)
   expect table.tick() == :finished and table.rows().is_empty()
 
@@ -30,7 +39,8 @@ fn first_rounds_are_updates(edit table: TestTable) {
   expect slots(table) == [1, 2, 0]
 }
 
-fn ties_go_by_slot(edit table: TestTable) {
+test "an update orders equal keys by slot, and shows nothing until its last tick" {
+  var table = updated_table([put(0, 30), put(1, 10), put(2, 20)])
   for change in [put(5, 20), put(0, 20), :remove(1)] { table.submit(change) }
   ask(edit table, steps: 22, ticks: 3)
   expect slots(table) == [1, 2, 0]
@@ -38,7 +48,8 @@ fn ties_go_by_slot(edit table: TestTable) {
   expect slots(table) == [0, 2, 5] and keys(table) == [20, 20, 20]
 }
 
-fn each_slot_counts_once(edit table: TestTable) {
+test "between rounds, each changed slot counts once" {
+  var table = updated_table([put(0, 20), put(2, 20), put(5, 20)])
   for key in 1..=50 { table.submit(put(2, key)) }
   table.submit(:remove(9))
   expect table.submit(put(100, 1)) fails :no_such_slot
@@ -46,7 +57,8 @@ fn each_slot_counts_once(edit table: TestTable) {
   expect slots(table) == [0, 5, 2] and keys(table) == [20, 20, 50]
 }
 
-fn each_waiting_change_counts(edit table: TestTable) {
+test "each waiting change counts, even if they share a slot" {
+  var table = updated_table([put(0, 20), put(2, 50), put(5, 20)])
   ask(edit table, steps: 4, ticks: 1)
   expect table.start() fails :round_is_running
   expect table.start_update() fails :round_is_running
@@ -59,22 +71,14 @@ fn each_waiting_change_counts(edit table: TestTable) {
   expect slots(table) == [5, 2, 0] and keys(table) == [15, 50, 60] and table.rows()[0].value == 4
 }
 
-fn the_kinds_can_be_mixed(edit table: TestTable) {
+test "updates and ordinary rounds can be mixed" {
+  var table = updated_table([put(0, 60), put(2, 50), put(5, 15)])
   table.submit(put(9, 1))
   expect table.start() == Work { steps: 108, ticks: 11 } and not table.progress.is_update
   _ = finish_round(edit table)
   table.submit(:remove(2))
   ask_and_finish(edit table, steps: 9, ticks: 1)
   expect slots(table) == [9, 5, 0]
-}
-
-test "one table goes through updates of every kind" {
-  var table = new_table(limits)
-  first_rounds_are_updates(edit table)
-  ties_go_by_slot(edit table)
-  each_slot_counts_once(edit table)
-  each_waiting_change_counts(edit table)
-  the_kinds_can_be_mixed(edit table)
 }
 
 test "an ordinary round starts instead, unless an update would announce fewer steps" {
