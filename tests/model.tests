@@ -307,34 +307,18 @@ test "a table that's moved after every call agrees with the model" (
   model.settle(edit table)
 }
 
-test "a long run of changes during rounds agrees with the model" {
-  limits = Limits { slots: each(13, 64, 100), waiting: each(1, 20), allowance: each(3, 40) }
-  var table = new_table(limits), model = Model { limits }, rng = random.new(7)
-  for value in 0..3000 {
-    slot = rng.below(limits.slots + 1)
-    match rng.below(10) {
-      0..=2 => model.submit(edit table, slot, Row { slot, key: rng.below(30), value })
-      3 => model.submit(edit table, slot, none)
-      4 => model.start(edit table)
-      else => model.tick(edit table)
-    }
+// Four calls in every `odds` are changes, so higher odds leave more of the calls to be ticks.
+data LongRun { calls: Int, odds: Size, key_count: Size, has_updates: Bool }
 
-    model.expect_same(table)
-  }
-
-  model.settle(edit table)
-}
-
-test "a long run of both kinds of round agrees with the model" {
-  limits = Limits { slots: each(13, 64, 100), waiting: each(1, 20), allowance: each(1, 3, 40) }
+fn check_long_run(limits: Limits, run: LongRun) {
   var table = new_table(limits), model = Model { limits }, rng = random.new(7), updates = 0
-  for value in 0..4000 {
+  for value in 0..run.calls {
     slot = rng.below(limits.slots + 1)
-    match rng.below(20) {
-      0..=2 => model.submit(edit table, slot, Row { slot, key: rng.below(5), value })
+    match rng.below(run.odds) {
+      0..=2 => model.submit(edit table, slot, Row { slot, key: rng.below(run.key_count), value })
       3 => model.submit(edit table, slot, none)
-      4 if rng.below(4) == 0 => model.start(edit table)
-      4..=7 => model.start_update(edit table)
+      4 if not run.has_updates or rng.below(4) == 0 => model.start(edit table)
+      4..=7 if run.has_updates => model.start_update(edit table)
       else => model.tick(edit table)
     }
 
@@ -342,8 +326,18 @@ test "a long run of both kinds of round agrees with the model" {
     updates += Int(table.progress.is_update)
   }
 
-  expect updates > 0
+  expect (updates > 0) == run.has_updates
   model.settle(edit table)
+}
+
+test "a long run of changes during rounds agrees with the model" {
+  limits = Limits { slots: each(13, 64, 100), waiting: each(1, 20), allowance: each(3, 40) }
+  check_long_run(limits, LongRun { calls: 3000, odds: 10, key_count: 30, has_updates: false })
+}
+
+test "a long run of both kinds of round agrees with the model" {
+  limits = Limits { slots: each(13, 64, 100), waiting: each(1, 20), allowance: each(1, 3, 40) }
+  check_long_run(limits, LongRun { calls: 4000, odds: 20, key_count: 5, has_updates: true })
 }
 
 test "a long run of rounds that are canceled anywhere agrees with the model" {
