@@ -31,5 +31,5 @@ What these notes say about memory, and about work that isn't counted in steps or
 - A slot counts as changed even if its changes left it as it was.
 - Recording which slots have changed takes at most 16 bytes for each slot, whatever the rows are.
 - Readers see no rows until the first round has finished.
-- After a round finishes, `progress` keeps its figures. Before the first round, it reports neither an update nor a cancel.
+- Before the first round, `progress` reports neither an update nor a cancel.
 - `waiting` may be 0, and then changes are accepted only between rounds. `slots` and `allowance` are at least 1.

@@ -1,10 +1,10 @@
 # ticksort
-A table that is sorted a little on each tick, for programs that can't give up the processor for an unpredictable time. It's a merge sort with no recursion, which does a fixed amount of work per call and states its worst-case total before it starts. Readers keep seeing the previous finished order, and changes that arrive meanwhile wait in a bounded list. When few rows have changed, an [update](#updates) works them into that order without sorting it all again. A round that's no longer wanted can be [canceled](#canceling-a-round).
-
-The promises about memory and time are for native builds, and [not for JavaScript or Wasm](#which-builds-the-promises-cover).
+This package keeps a table sorted for a program that can't give up the processor for an unpredictable time, such as a spacecraft's control loop. You call `tick` once in each frame, and it does only as much of a merge sort as you allow. Before a sort starts, it tells you the most ticks that it can take. Readers keep seeing the previous finished order, and changes that arrive meanwhile wait in a bounded list.
 
 ## Getting started
-Add it to your project with `stet add PATH_TO_THIS_FOLDER flight/ticksort`, and then:
+A table has numbered *slots*, and each is empty or holds one *row* with a key and a value. A *round* sorts the rows by rising key, and equal keys by rising slot. Its work is counted in *steps*, and a step is at most one comparison and one move of a row. You set three limits: how many `slots` there are, how many changes may be `waiting` for the next round, and the `allowance` of steps for one tick.
+
+Add the package to your project with `stet add PATH_TO_THIS_FOLDER flight/ticksort`, and put this in src/main.stet:
 
 ```stet
 import flight/ticksort { Limits, Row, Table }
@@ -24,107 +24,93 @@ fn main() {
   }
 }
 ```
+
+Then `stet run` prints:
+
 ```text
 no round takes over 17 ticks
 this one takes up to 3
 [10, 30]
 ```
 
-demo/main.stet is a longer example, in which changes arrive during a round, and one is refused and offered again.
+There's a longer example in demo/main.stet, where changes arrive during a round, and one is refused and offered again.
 
-Your program may say `must not panic` and `must terminate`. Its first release proves that the package can't panic with your own types of key and value, which takes some seconds.
+That was an *ordinary* round, which sorts every row. When few rows have changed, an [update](#updates) is a shorter round that sorts only those. You can [cancel](#canceling-a-round) a round of either kind.
 
-## The loop that `stet add` mentions
-`stet add` says that the package "has 1 loop that may not terminate". That's the `while` in `MergeSort.advance`, in src/sort.stet, which `tick` calls to do its merging. It does end, since each turn but the last uses at least one step of the tick's allowance. The proof of that needs the merge's claims, and the check that prints the message leaves those to `stet prove`.
+## What's proved
+Each rule covers both kinds of round. All promises about memory and time are for native builds, and [not for JavaScript or Wasm](#which-builds-the-promises-cover).
 
-To confirm it in your own project, for your own types of key and value:
-1. Write `must terminate` at the top of the main file of a program that calls `tick`.
-2. Run `stet prove` or `stet release`. Either one fails unless that loop is proved to end. `stet check` isn't enough, though `stet check -v` lists the loop as left to the prover.
+- **No tick takes more steps than its allowance.** For each step it makes at most one comparison, one move and one look at a slot. Once the table is made, the only other call that does any of those is `submit`, which makes at most one move.
+- **No round exceeds its announced steps or ticks.** Unless it's canceled, it has finished after that many ticks, whatever changes arrived meanwhile. No round announces more than `worst_case()`, whatever you cancel.
+- **Readers never see a half-sorted table.** `rows()` is always in order, and changes only on the tick that finishes a round. It then shows exactly the result of the changes that were accepted before that round started.
+- **A change is refused openly or never lost.** It's refused just when its slot doesn't exist, or when it has to wait and `free_places()` is 0. A refusal changes nothing. Accepted changes take effect in order, and each takes one free place if it has to wait, and otherwise none.
+- **If no round is running or due, readers see every accepted change.** No round is due in a new table, or when a round finishes and no change was offered during it.
+- **An update ends with exactly the order that an ordinary round would have given,** whatever rounds came before. Asking for one never announces more than an ordinary round would. It starts just when it announces fewer steps, and `progress.is_update` says whether it did.
+- **Canceling never changes what readers see, and loses no change.** It leaves a round due, and keeps the progress figures and the percentage, which is below 100. `cancel` returns `true` just when a round is running, and otherwise changes nothing.
+- **The figures are right.** Announcements and the methods of `Limits` follow the formulas below. A round announces what was forecast just before it started. A forecast made during a round is never too low, unless more changes are accepted or that round is canceled. `percent()` is the share of the announced steps that's been used, rounded down, during a round and after a cancel, and otherwise it's 100.
+- **Every call listed under [The calls](#the-calls) ends, and none panics or recurses.** Apart from `Table.new`, which can run out of memory, none allocates or frees. [Dropping a table](#dropping-a-table) does free.
+- **Moving a table changes nothing in it, and doesn't allocate,** even during a round. This is proved of one sample function, which moves tables through a record and a list. Put `claim never allocates` on your own code to have its moves checked.
 
-`must terminate` covers your own loops too. To leave those out, write `claim terminates` in the function that calls `tick` instead.
+The proofs cover tables of every size, and the package checks none of these rules at run time. They're checked for the types that this project's programs use, which include `Int` and `(u8, Int)` keys. Those on moving a table, on the work and memory of the calls that only read, and on a whole round from start to finish are checked for `(u8, Int)` keys alone.
 
-## Using it
-A table has numbered *slots*, each empty or holding one row with a key and a value. Both are of fixed size and own no memory. A key can be an integer, or a tuple, array or ordered record of them, but not a float. A *round* turns the table as it was at `start` into a finished order, by rising key and then by rising slot. An *ordinary* round sorts every row, and an *update* sorts only the changed ones.
+## What's only tested
+- A call does no work but its steps and a fixed overhead, so a cancel takes a fixed amount. The proofs count calls of the package's own functions for comparing, moving and looking, and only the tests show that no loop or copy goes around those. They count unoptimized code, and allow a change two copies, since a put to an empty slot copies the blank there first.
+- A round takes just the steps that its formula gives, whatever the keys are, so the worst case is really reached.
+- An update that follows a cancel counts its changes as described below.
+- A table has the [size](#memory) given below, and its memory doesn't grow once it's made. `_ = take table` puts off its drop until that line, though Stet's rules would let a build free it sooner. These are measured on Linux.
+- The blank row changes no figure that a later call gives.
+- A table can't be copied. The compiler enforces that, and the tests confirm that it does.
+- Another project can add the package and be released.
+- JavaScript and Wasm builds give the same answers as native ones.
+- The examples print what's shown, and the advice on choosing a waiting list and on replanning works.
+
+The whole package is also compared with a plain model, and run on a million rows.
+
+## The calls
+Keys and values are of fixed size and own no memory. A key can be an integer, or a tuple, array or ordered record of them, but not a float. A table does no locking.
 
 | Call | What it does |
 |-|-|
-| `Table.new(limits, blank)` | Makes an empty table. It holds `4 * slots + 1` rows, `2 * waiting` changes and about 9.4 more bytes for each slot, and writes to all of them, so call it at start-up. |
+| `Table.new(limits, blank)` | Makes an empty table. It writes to all of its [memory](#memory), so call it at start-up. |
 | `table.submit(change)` | Accepts `:put(row)` or `:remove(slot)`, or fails with `:waiting_list_is_full` or `:no_such_slot`. |
 | `table.is_round_due()` | Says whether no round is running, and there are new changes or the last round was canceled. |
-| `table.next_round()` | Returns the most steps and ticks that an ordinary round could need if it were the next to start. |
-| `table.start()` | Starts that round and returns the same figures, or fails with `:round_is_running`. |
-| `table.next_update()` | Returns what `start_update` would announce. During a round it may be too high, but is never above `next_round()`. |
-| `table.start_update()` | Is like `start`, but starts an update if that announces fewer steps than an ordinary round. |
+| `table.next_round()` | Forecasts the most steps and ticks that an ordinary round could need if it were the next to start. |
+| `table.start()` | Starts that round and announces its figures, or fails with `:round_is_running`. |
+| `table.next_update()` | Forecasts what `start_update` would announce. During a round it may be too high, but is never above `next_round()`. |
+| `table.start_update()` | Is like `start`, but asks for an update. |
 | `table.tick()` | Takes up to `allowance` steps, and returns `:working`, `:finished` or `:idle`. |
 | `table.cancel()` | Ends the running round at once, and returns whether there was one. |
 | `table.rows()` | Lends the last finished order, without copying it. |
-| `table.progress` | Has `is_running`, `is_update`, `is_canceled`, the steps and ticks `used` and `announced`, and `percent()`. |
+| `table.progress` | Has `is_running`, `is_update`, `is_canceled`, the steps and ticks `used` and `announced`, and `percent()`, for the running round or else the last one. |
 | `table.waiting_count()` | Says how many changes are waiting. |
-| `table.free_places()` | Says how many more changes can wait. One that has to wait, for a slot that exists, is refused just when this is 0. |
-| `limits.worst_case()` | Returns the most that any round of either kind can need with these limits, whatever you cancel. That's an ordinary round on a full table, with `2 * waiting` changes. |
-| `limits.work_for(rows, changes)` | Returns the same for an ordinary round on a table of a given size. |
-| `limits.update_work_for(rows, changes)` | Returns the steps and ticks of the update's formula, even where an ordinary round would start instead. |
+| `table.free_places()` | Says how many more changes can wait. |
+| `limits.worst_case()` | Returns the most that any round can need. That's an ordinary round on a full table, with `2 * waiting` changes. |
+| `limits.work_for(rows, changes)` | Returns the steps and ticks of an ordinary round on a table of a given size. |
+| `limits.update_work_for(rows, changes)` | Returns those of the update's formula, even where an ordinary round would start instead. |
 
-A *step* is at most one comparison and one move of a row. Whatever the keys are, an ordinary round takes
+A change has to wait if a round is running or others are waiting. Otherwise it goes straight to its slot, so a new table can be filled at once. The whole waiting list is free again as soon as a round starts, unless [a cancel has overfilled it](#a-cancel-can-overfill-the-list).
+
+Printing a `Refusal` allocates, so match on its case or use its `name` where that matters. Your own code may check that a number that it puts in a `Limits` or a slot is in range, and panic if it isn't.
+
+## Ordinary rounds
+An ordinary round takes
 
     changes + slots + rows * ceil(log2(rows))
 
 steps: one to apply each waiting change, one to look at each slot, and one for each row in each merge pass. The announced total assumes that every waiting change adds a row, so a round may finish early.
 
-The whole waiting list is free again as soon as a round starts, unless a cancel has overfilled it. Between rounds, a change only waits if others are waiting, so a new table can be filled at once. A table does no locking.
-
-**A table can't be copied, and nor can a record, a list or anything else that holds one.** A program that tries doesn't compile. Storing a table, as in `var craft = Craft { table }`, moves it, so from then on you have to use `craft.table`. Two tables can't be compared either. Rows, changes, `Limits`, `Work` and `Progress` are ordinary values. *Stet does let a test write `copy table`, though it never copies one unasked.*
-
-**You can move a table at any time,** even in the middle of a round. Return it from a function, store it in a record or a list, or pass it on to be read or edited. A move takes no new memory, and the table goes on exactly where it was. You can drop one at any time too, but [that can stall](#dropping-a-table).
-
-**But don't hand a whole table to or from a `shared` or `locked` provider, through a port.** Stet may rebuild whatever crosses there in new memory, as it does from inside `tasks.isolated`. Nothing is lost, but that allocates and takes as long as a copy. `claim never allocates` refuses such a call. Give the provider its table when you make it, and send it only changes.
-
-To save a finished order, copy its rows into a list of your own. **That allocates,** and takes time that grows with the number of rows, outside any tick's allowance.
-
-```stet
-import flight/ticksort { Limits, Row, Table }
-
-type Craft { table: Table<Int, Char> }
-
-fn main() {
-  limits = Limits { slots: 100, waiting: 8, allowance: 50 }
-  var table = Table.new(limits, blank: Row { slot: 0, key: 0, value: ' ' })
-  table.submit(:put(Row { slot: 0, key: 30, value: 'b' }))
-  announced = table.start()
-
-  var craft = Craft { table }  // This is a move, so using `table` again wouldn't compile.
-  for _ in 0..announced.ticks { _ = craft.table.tick() }
-  saved = copy craft.table.rows()  // This allocates a list.
-
-  craft.table.submit(:remove(0))
-  for _ in 0..craft.table.start().ticks { _ = craft.table.tick() }
-  Console.print("{saved.size} saved, {craft.table.rows().size} left")
-}
-```
-```text
-1 saved, 0 left
-```
-
 ## Updates
-`start_update` starts a round that ends with just the order that an ordinary one would give. You tick it in the same way, and can mix the two kinds in any order. It announces
+An update works the changed rows into the last finished order. You tick it like an ordinary round, and can mix the two kinds in any order. It announces
 
     1 + rows + changes * (4 + ceil(log2(changes)))
 
-steps, however many slots there are. `rows` is the size of the last finished order. `changes` is the number of waiting changes, if any are waiting, and otherwise the number of different slots that accepted changes have named since the last round started. [After a cancel](#canceling-a-round) it may be more. **If that isn't fewer steps than an ordinary round would announce, an ordinary round starts instead.** `progress.is_update` says which kind is running, or ran last.
+steps, however many slots there are. `rows` is the size of the last finished order. `changes` is the number of waiting changes, plus the number of different slots that other changes have named since the last finished round started. Only a cancel can leave some of each. **If that isn't fewer steps than an ordinary round would announce, an ordinary round starts instead.**
 
-Whatever the keys are, an update really takes
+An update really takes
 
     1 + rows + waiting + 2 * changed + fresh * (1 + ceil(log2(fresh)))
 
-steps. `waiting` is the number of waiting changes that it took, `changed` is the number of different slots that its changes name, and `fresh` is how many of those slots end up with a row. The steps are:
-1. One to apply each waiting change.
-2. One to look at each changed slot.
-3. One for each fresh row in each pass of sorting them.
-4. One for each fresh row and each row of the old order, to merge the two. An out-of-date row is passed over, which takes its step too.
-5. One to retire the mark on each changed slot, so that they can all be cleared at once.
-6. One to show the new order to readers.
-
-So it takes all that it announced if every change was a waiting put to a different slot, and otherwise fewer steps.
+steps. `waiting` is the number of waiting changes that it took, `changed` is the number of different slots that its changes name, and `fresh` is how many of those slots end up with a row. It applies each waiting change, looks at each changed slot, sorts the fresh rows, merges them with every row of the old order, retires each changed slot's mark, and takes one last step to show the new order. So it takes all that it announced if every change was a waiting put to a different slot, and otherwise fewer steps.
 
 ### Choosing a waiting list
 Say that a queue has 4,000 rows in order, and an allowance of 200. In each frame it may get a change, then asks for an update if a round is due, and then ticks once. The changes that arrive during one update are the next one's work. So look for the fewest changes whose update is over before more than that many have arrived:
@@ -160,25 +146,85 @@ The unluckiest change arrives just after an update's first tick. It waits for th
 Use the most rows that your order can have. These figures hold so long as no round is longer than that update. An ordinary round of this queue takes 261 ticks, so sort it for the first time before the changes begin to arrive. If a burst fills all 64 places, that update takes up to 24 ticks.
 
 ## Canceling a round
-`table.cancel()` ends a running round of either kind at once, and returns `true`. That takes a fixed amount of work, however large the table is and however far the round has got. With no round running, it returns `false` and changes nothing.
+After a cancel, the table is between rounds, and ticks are idle. `progress` keeps the canceled round's kind and figures, and `is_canceled` is true. You can start either kind of round straight away. It makes its own announcement, and its progress starts from zero.
 
-- Readers keep seeing the last finished order, and ticks are idle until you start another round.
-- `progress.is_canceled` is true until then. `progress` keeps that round's kind and its `used` and `announced` figures, and `percent()` stays where it had got to.
-- The table is between rounds. Changes that were waiting go on waiting, and a new one waits only if others do.
-- **No change is undone.** Those that the round had taken show in the next round that finishes. Any that it hadn't yet applied wait again, ahead of the others, and `waiting_count()` includes them.
-- A round is due, and you can start either kind straight away. It makes its own announcement, and its progress starts from zero. An update's `changes` is then the number of waiting changes, plus the number of different slots that other changes have named since the last finished round started.
+**No change is undone.** Those that the round had taken show in the next round that finishes. Changes that were waiting go on waiting. Any that the round hadn't yet applied wait again, ahead of the others, and `waiting_count()` includes them.
+
+### Replanning a busy queue
+If no change is waiting after a cancel, you can put a new plan of any size at once. **If even one is waiting, every put has to wait behind it, and a large plan overflows the list.** In the queue below, 63 of the 4,000 puts would be accepted.
+
+So empty the list first. A round applies the waiting changes in its first steps. Start one, give it enough ticks to take a step for each of those changes, and cancel again. Submit nothing in between, since that would have to wait too.
+
+```stet
+import flight/ticksort { Limits, Row, Table }
+
+fn main() {
+  limits = Limits { slots: 4096, waiting: 64, allowance: 200 }
+  var table = Table.new(limits, blank: Row { slot: 0, key: 0, value: () })
+  _ = table.start()
+  table.submit(:put(Row { slot: 0, key: 7, value: () }))
+  _ = table.cancel()
+  Console.print("{table.waiting_count()} waiting after the cancel")
+
+  // In a real loop, each of these ticks would have its own frame.
+  ticks = table.waiting_count().ceil_div(limits.allowance)
+  _ = table.start()
+  for _ in 0..ticks { _ = table.tick() }
+  _ = table.cancel()
+
+  for slot in 0..4000 { table.submit(:put(Row { slot, key: -slot, value: () })) }
+  Console.print("{table.waiting_count()} waiting after the whole plan")
+}
+```
+```text
+1 waiting after the cancel
+0 waiting after the whole plan
+```
+
+Readers see the new plan when the next round finishes.
 
 ### A cancel can overfill the list
-A round applies the changes that it took in its first steps. If you cancel before it has done so, and others have arrived, up to `2 * waiting` can be waiting. Whenever more than `waiting` are:
-- New changes are refused with `:waiting_list_is_full`. Once the next round starts, each extra change still takes up a place, until a step has applied it. So to tell whether there's room, ask `free_places()` and not `waiting_count()`. It's `waiting`, less the changes that are waiting, less those extra ones, and never below 0.
-- That round takes them all, which is why `worst_case()` allows for `2 * waiting` changes.
+If you cancel a round before it has applied its changes, and others have arrived, up to `2 * waiting` can be waiting. New changes are then refused with `:waiting_list_is_full`. The next round takes them all, and each one over the limit still takes up a place until a step has applied it. So to tell whether there's room, ask `free_places()` and not `waiting_count()`. It's `waiting`, less the changes that are waiting, less those extra ones, and never below 0.
 
 This can't happen if `allowance` is at least `waiting`, and a round always gets a tick before it's canceled.
 
 ## Memory
-When `Table.new` returns in a native build, all the memory that the table will ever use is resident. No later call brings in more, whatever the limits, the blank row and the kinds of key and value are.
+A table holds `4 * slots + 1` rows, `2 * waiting` changes and about 9.4 more bytes for each slot. When `Table.new` returns, all of that is resident. No later call brings in more, whatever the limits, the blank row and the kinds of key and value are.
 
 **Holding that memory resident afterwards, against swapping, is the host's job,** as with `mlockall` on Linux. So are the program's code, the stack for calls that are made from deeper than where the table was made, and any rows that your own code builds. Apart from `Table.new`, no call copies a large row to the stack.
+
+### Moving a table, and saving an order
+**A table can't be copied, and nor can a record, a list or anything else that holds one.** A program that tries doesn't compile, though Stet does let a test write `copy table`. Two tables can't be compared either. Rows, changes, `Limits`, `Work` and `Progress` are ordinary values.
+
+You can move a table at any time, by returning it from a function or storing it in a record or a list. You can also pass it on to be read or edited.
+
+**But don't hand a whole table to or from a `shared` or `locked` provider, through a port.** Stet may rebuild whatever crosses there in new memory, as it does from inside `tasks.isolated`. Nothing is lost, but that allocates and takes as long as a copy. `claim never allocates` refuses such a call. Give the provider its table when you make it, and send it only changes.
+
+To save a finished order, copy its rows into a list of your own. **That allocates,** and takes time that grows with the number of rows, outside any tick's allowance.
+
+```stet
+import flight/ticksort { Limits, Row, Table }
+
+type Craft { table: Table<Int, Char> }
+
+fn main() {
+  limits = Limits { slots: 100, waiting: 8, allowance: 50 }
+  var table = Table.new(limits, blank: Row { slot: 0, key: 0, value: ' ' })
+  table.submit(:put(Row { slot: 0, key: 30, value: 'b' }))
+  announced = table.start()
+
+  var craft = Craft { table }  // This is a move, so using `table` again wouldn't compile.
+  for _ in 0..announced.ticks { _ = craft.table.tick() }
+  saved = copy craft.table.rows()  // This allocates a list.
+
+  craft.table.submit(:remove(0))
+  for _ in 0..craft.table.start().ticks { _ = craft.table.tick() }
+  Console.print("{saved.size} saved, {craft.table.rows().size} left")
+}
+```
+```text
+1 saved, 0 left
+```
 
 ### Dropping a table
 **Dropping a table frees its memory, which takes time that grows with the table, outside any allowance.** With 24-byte rows, it has taken 0.5 to 2 ms for a million slots and 3 to 13 ms for 16 million, where a cancel takes about 1 µs.
@@ -210,6 +256,13 @@ dropped
 
 If a record or a list holds the table, `take` that instead. A `return` or a failure that leaves the block before that line drops the table on its way out. So let the function that has a deadline borrow the table, with `edit`, and keep its owner outside.
 
+## Releasing your program
+Your program may say `must not panic` and `must terminate`. Its first release proves that the package can't panic with your own types of key and value, which takes some seconds. **Each new type of key is proved afresh, so an untried one could reach the prover's limit,** and the release would then fail. Six kinds of nested array, tuple and record are tested, but try a release with your own key early.
+
+`stet add` says that the package "has 1 loop that may not terminate". That's the `while` in `MergeSort.advance`, in src/sort.stet, which `tick` calls to do its merging. It does end, since each turn but the last uses at least one step of the allowance, but the check that prints the message leaves that proof to `stet prove`. To confirm it for your own types:
+1. Write `must terminate` at the top of the main file of a program that calls `tick`. That covers your own loops too. To leave those out, write `claim terminates` in the function that calls `tick` instead.
+2. Run `stet prove` or `stet release`. Either one fails unless that loop is proved to end. `stet check` isn't enough, though `stet check -v` lists the loop as left to the prover.
+
 ## Which builds the promises cover
 **The promises about memory and time cover native builds: a development build, an optimized one and a release.** Those are that using or moving a table never allocates or makes memory grow, that a table has the size given above and keeps it until the moment that you choose, and that a call takes only the time of its steps and a fixed overhead. The measured times are for optimized code, and a development build is slower.
 
@@ -217,45 +270,7 @@ If a record or a list holds the table, `take` that instead. A `return` or a fail
 
 **Nor do they cover Wasm,** where the engine decides which pages are resident, and when to compile the code.
 
-**Everything else holds in every build.** You get the same orders, refusals, announcements, forecasts and counts of steps, ticks and free places. So no tick takes more steps than its allowance, no round exceeds its announcement or the worst case, readers never see a half-sorted table, and no change is lost.
-
-## What's proved
-Each rule covers both kinds of round. Where one rules out allocating or freeing, that's for [native builds](#which-builds-the-promises-cover).
-
-- **No tick takes more steps than its allowance.** For each step it makes at most one comparison, one move and one look at a slot. Once the table is made, the only other call that does any of those is `submit`, which makes at most one move.
-- **No round exceeds its announced steps or ticks.** Unless it's canceled, it has finished after that many ticks, whatever changes arrived meanwhile.
-- **No round announces or takes more steps or ticks than `worst_case()`,** whatever you cancel.
-- **A round announces what `next_round()` or `next_update()` said just before it started.** A forecast made during a round is never too low, unless more changes are accepted or that round is canceled.
-- **Announcements follow the formulas above,** and so do `worst_case`, `work_for` and `update_work_for`. *The number of `changes` that an update counts after a cancel is only tested.*
-- **`percent()` is the share of the announced steps that's been used,** rounded down, during a round and after a cancel. Otherwise it's 100.
-- **Asking for an update never announces more than an ordinary round would.** An update starts just when it announces fewer steps, and `is_update` says whether it did.
-- **An update ends with exactly the order that an ordinary round would have given,** whatever rounds came before.
-- **Readers never see a half-sorted table.** `rows()` is always in order, and changes only on the tick that finishes a round. It then shows exactly the result of the changes that were accepted before that round started.
-- **A change is refused openly or never lost.** It's refused only if its slot doesn't exist, or it has to wait and the list is full, counting any extra changes that a cancel left. A refusal changes nothing. Accepted changes take effect in order, and only those that have to wait take a place in the list.
-- **`free_places()` tells whether a change that has to wait will find room.** If its slot exists, it's refused just when that count is 0, and otherwise takes one off it.
-- **If no round is running or due, readers see every accepted change.** No round is due in a new table, or when a round finishes and no change was offered during it.
-- **Canceling never changes what readers see, and loses no change.** `cancel` says yes just when a round is running, and otherwise changes nothing. It leaves a round due, and keeps the progress figures and the percentage, which is below 100.
-- **Moving a table changes nothing in it, and doesn't allocate,** even during a round. *This is proved of one sample function, which moves tables through a record and a list. Put `claim never allocates` on your own code to have its moves checked.*
-- **Every call listed under [Using it](#using-it) ends, and none panics or recurses.** Apart from `Table.new`, which can run out of memory, none allocates or frees. *[Dropping a table](#dropping-a-table) does free, and can follow any call that's its last use. Printing a `Refusal` does allocate, so match on its case or use its `name` where that matters.*
-
-The proofs cover tables of every size, but they have two limits:
-- **They count work by calls** of the package's own functions for comparing a row, moving one and looking at a slot. That no loop or copy goes around those is only tested. So the tests, and not the proofs, show that a cancel takes a fixed amount of work.
-- **They're checked for the types that this project's programs use,** which include `Int` and `(u8, Int)` keys. Those in proved.stet are checked for `(u8, Int)` keys alone. They are the ones on moving a table, on the work and memory of the calls that only read, and on a whole round from start to finish.
-
-The package checks none of these rules at run time. Your own code may check that a number that it puts in a `Limits` or a slot is in range, and panic if it isn't.
-
-## What's only tested
-- That a call does no work but its steps and a fixed overhead. test/cost.py counts all that each call does, with `stet eval --cost`, at every tick of small tables and at each change of phase in one of 8,193 slots. It uses wide rows to catch a single copy or comparison too many, and allows a change two copies, since a put to an empty slot copies the blank there first. It does so for both kinds of round, tries `cancel` at each of those points, and also counts every call after a cancel. It counts unoptimized code, and needs Python 3. It also fails if a new public call is missing from it, proved.stet or test/strictest_caller.py.
-- That an ordinary round takes no fewer steps than its formula says, so that the worst case is really reached.
-- That an update takes just the steps given above, whatever the keys are.
-- The queue's figures. tests/updates.tests runs it for 20,000 frames at each rate.
-- That memory doesn't grow once the table is made. The proofs only rule out allocating, so test/memory.sh measures the process on Linux, for tables of a million slots, for one that's moved, for one whose round is canceled, for rows of 1.5 MB, and for drawn limits, blanks and kinds of row. It does that for both kinds of round, and checks a large table's size when it's made. test/blanks.py measures tables that a helper makes, with empty and full blanks of four kinds, in a development build, an optimized one and a release.
-- That `_ = take table` puts off the drop until that line. Stet's rules would let a build free the table sooner, so tests/memory/late_drop.stet is measured in an optimized build and in a release.
-- That the blank row changes no figure that a later call gives.
-- That a table can't be copied. The compiler enforces that for every program, since `Table` is a `unique type`. test/copying.py fails if it stops doing so, for any of five ways to copy and ten kinds of holder.
-- That another project can add the package and be released. test/readme.py runs the examples, test/strictest_caller.py releases a program under `must not panic` and `must terminate`, and test/key_types.py releases one with six kinds of nested key.
-- That JavaScript and Wasm builds give the same answers. The proofs are about the source, so test/other_builds.sh compares both with the model. It needs Node.
-- The package as a whole is also compared with a plain model (tests/model.tests), and run on a million rows (test/million_rows.stet).
+**Everything else holds in every build.** You get the same orders, refusals, announcements, forecasts and counts of steps, ticks and free places.
 
 ## Speed
 The proofs count comparisons and moves, and not time, so measure a tick on your own processor. `stet build bench/main.stet -o tmp/bench` builds the benchmark. It makes a new table, with 24-byte rows and a blank of zeros, and times nine ordinary rounds on random keys, **with the first round included.** These are the medians of 11 runs on one shared x86-64 machine:
