@@ -539,6 +539,7 @@ pub fn Table.tick(edit self) -> Status {
     @ordinary.unload(edit @sort, edit @published)
   }
 
+  prove @published_size <= @published.size
   @slots.settle()
   @progress.is_running = false
   :finished
