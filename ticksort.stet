@@ -539,7 +539,6 @@ pub fn Table.tick(edit self) -> Status {
     @ordinary.unload(edit @sort, edit @published)
   }
 
-  prove @published_size <= @published.size
   @slots.settle()
   @progress.is_running = false
   :finished

@@ -115,6 +115,9 @@ pub fn Ordinary.unload<K: Plain + Ordered + Key, V: Plain>(
 ) -> Size {
   require sort.is_done()
   proved require buffer.size == sort.capacity()
+  claim result <= buffer.size and identical(buffer[..result], (old sort).contents())
+  claim buffer.size == sort.capacity() and sort.capacity() == (old sort).capacity()
+  claim @is_new() and sort.size == 0
 
   self = Ordinary.new()
   sort.unload(edit buffer)

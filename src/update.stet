@@ -264,7 +264,10 @@ pub fn Update.unload<K: Plain + Ordered + Key, V: Plain>(
   edit buffer: List<Row<K, V>>,
 ) -> Size {
   require sort.is_done()
-  proved require buffer.size == sort.capacity()
+  proved require buffer.size == sort.capacity() and @splice.size <= buffer.size
+  claim result == old @splice.size and identical(buffer[..], (old sort).spare_contents())
+  claim buffer.size == sort.capacity() and sort.capacity() == (old sort).capacity()
+  claim @is_new() and sort.size == 0
 
   sort.unload_spliced(edit buffer)
   replace(edit self, Update.new()).splice.size
